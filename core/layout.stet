@@ -1,0 +1,81 @@
+// Assigns offsets to a declaration's parts, and translates between offsets and names.
+
+import ./problem { Problem }
+
+// graph.UnionFind, which keeps the ties, takes no more. That many values would fill 32 GiB.
+const max_entries = 1 << 32
+
+pub type Count = Int where 0 <= it <= max_entries
+
+// An array whose items are groups of `parts`, or numbers if that's none. With no axes in its shape,
+// it has one item.
+pub data Part { name: Text, shape: List<Int>, parts: List<Part>? }
+
+// The parts of a vector or of a group, one after another in the order of their declaration.
+pub type Layout {
+  // The number of entries.
+  pub readonly size: Count = 0,
+  members: List<Member> = [],
+  member_numbers: Map<Text, Size> = Map(),
+}
+
+// A part that has been given its place. `start` counts from the start of the group that it's in.
+type Member { name: Text, shape: List<Int>, start: Count, size: Count, group: Layout? }
+
+pub fn Layout.new(parts: [Part]) -> Layout fails Problem { lay_out(parts, "") }
+
+// The prefix is the path to these parts, for a refusal to name them in full.
+fn lay_out(parts: [Part], prefix: Str) -> Layout fails Problem {
+  var layout = Layout {}
+  for part in parts {
+    path = prefix + part.name
+    if not is_valid_name(part.name) { fail :bad_name(part.name) }
+    if layout.member_numbers.has(part.name) { fail :duplicate_name(path) }
+    if part.shape.any(length => length < 0) { fail :negative_size(path) }
+
+    group: Layout? = if part.parts is some(inner) { lay_out(inner, "{path}.") } else { none }
+    size = array_size(part.shape, group?.size else 1) else fail :too_large(path)
+    start = layout.size
+    layout.size = Count.of(start + size) else fail :too_large(path)
+    layout.member_numbers[part.name] = layout.members.size
+    layout.members.push(Member { name: part.name, shape: part.shape, start, size, group })
+  }
+
+  layout
+}
+
+// With any of these characters, two entries could have the same full name.
+fn is_valid_name(name: Str) -> Bool {
+  not name.is_empty() and not name.bytes.any(byte => byte is '.' | '[' | ']')
+}
+
+// Returns none if the array is too large.
+fn array_size(shape: [Int], item_size: Count) -> Count? {
+  if shape.has(0) { return 0 }
+  var size = item_size
+  for length in shape { size = try Count.of(try size.checked_mul(length)) }
+  size
+}
+
+// Returns the full name of the entry at an offset, such as `bodies[1].position[2]`.
+pub fn Layout.name_at(self, offset: Int) -> Text? {
+  claim (result is not none) == (0 <= offset < @size)
+
+  if 0 <= offset < @size { @entry_name(offset) } else { none }
+}
+
+// The same, for an offset that's known to be in range.
+internal fn Layout.entry_name(self, offset: Int) -> Text {
+  member = @members[@members.partition_point(each => each.start + each.size <= offset)]
+  var name = member.name, rest = offset - member.start, stride: Int = member.size
+  for axis, length in member.shape {
+    stride /= length
+    name.push(if axis == 0 { '[' } else { ',' })
+    name.add_int(rest / stride)
+    rest %= stride
+  }
+
+  if not member.shape.is_empty() { name.push(']') }
+  if member.group is some(group) { name.add(".{group.entry_name(rest)}") }
+  name
+}

@@ -1,0 +1,50 @@
+// Generated declarations, and a plain way to list their entries that does no sums with offsets.
+
+import flatvec { Part, array, groups }
+
+// There are few names and lengths, so that two declarations often have entries in common.
+pub type Label = a | b | ab
+pub type Length = Int where 0 <= it <= 3
+pub data Leaf { label: Label, axes: [Length?; 3] }
+pub data Sample { label: Label, axes: [Length?; 2], leaves: List<Leaf>? }
+
+pub fn parts_of(samples: [Sample]) -> List<Part> {
+  without_duplicates(samples.map(sample => {
+    shape = shape_of(sample.axes)
+    leaves = sample.leaves else return array(sample.label.name, shape)
+    inner = leaves.map(leaf => array(leaf.label.name, shape_of(leaf.axes)))
+    groups(sample.label.name, shape, without_duplicates(inner))
+  }))
+}
+
+fn shape_of(axes: [Length?]) -> List<Int> { axes.filter_map(axis => Int(try axis)) }
+
+fn without_duplicates(parts: [Part]) -> List<Part> {
+  Map.of(parts, part => (part.name, part)).values()
+}
+
+// The name of every entry, in order.
+pub fn names_of(parts: [Part]) -> List<Text> {
+  var names = List<Text>()
+  for part in parts {
+    for indexes in index_lists(part.shape) {
+      item = if indexes.is_empty() { part.name } else { "{part.name}[{indexes.join(",")}]" }
+      if part.parts is some(inner) {
+        for name in names_of(inner) { names.push("{item}.{name}") }
+      } else {
+        names.push(item)
+      }
+    }
+  }
+
+  names
+}
+
+fn index_lists(shape: [Int]) -> List<List<Text>> {
+  var lists: List<List<Text>> = [[]]
+  for length in shape {
+    lists = lists.flat_map(list => List.filled_by(length, index => list + ["{index}"]))
+  }
+
+  lists
+}
