@@ -10,6 +10,7 @@ pub type Count = layout.Count
 
 pub type Part = layout.Part
 pub type Layout = layout.Layout
+pub type Span = layout.Span
 pub type Problem = problem.Problem
 
 // One number.

@@ -22,6 +22,14 @@ pub type Layout {
 // A part that has been given its place. `start` counts from the start of the group that it's in.
 type Member { name: Text, shape: List<Int>, start: Count, size: Count, group: Layout? }
 
+// The offsets `start..end`.
+pub data Span { start: Size, end: Size } where start <= end
+
+pub fn Span.size(self) -> Size { @end - @start }
+
+// What a name refers to. The shape has the axes for which the name gave no index.
+type Selection { start: Size, size: Size, shape: [Int], group: read Layout? }
+
 pub fn Layout.new(parts: [Part]) -> Layout fails Problem { lay_out(parts, "") }
 
 // The prefix is the path to these parts, for a refusal to name them in full.
@@ -64,7 +72,10 @@ pub fn Layout.name_at(self, offset: Int) -> Text? {
   if 0 <= offset < @size { @entry_name(offset) } else { none }
 }
 
-// The same, for an offset that's known to be in range.
+// Returns the name of every entry, in order.
+pub fn Layout.names(self) -> List<Text> { List.filled_by(@size, offset => @entry_name(offset)) }
+
+// Like name_at, for an offset that's known to be in range.
 internal fn Layout.entry_name(self, offset: Int) -> Text {
   member = @members[@members.partition_point(each => each.start + each.size <= offset)]
   var name = member.name, rest = offset - member.start, stride: Int = member.size
@@ -78,4 +89,50 @@ internal fn Layout.entry_name(self, offset: Int) -> Text {
   if not member.shape.is_empty() { name.push(']') }
   if member.group is some(group) { name.add(".{group.entry_name(rest)}") }
   name
+}
+
+// Returns the offset of one entry.
+pub fn Layout.offset_of(self, name: Str) -> Size fails Problem {
+  claim if succeeds { result < @size }
+
+  found = @select(name) else fail :unknown_name(name)
+  if not found.shape.is_empty() or found.group is not none { fail :not_an_entry(name) }
+  if found.start >= @size { panic("a layout contains its members") }
+  found.start
+}
+
+// Returns the offsets of all that a name covers: an entry, an array, a group, or the part of an
+// array that has some first indexes, as `coupling[1]` is a row of a matrix.
+pub fn Layout.span_of(self, name: Str) -> Span fails Problem {
+  claim if succeeds { result.end <= @size }
+
+  found = @select(name) else fail :unknown_name(name)
+  if found.start + found.size > @size { panic("a layout contains its members") }
+  Span { start: found.start, end: found.start + found.size }
+}
+
+fn Layout.select(self, name: Str) -> Selection? {
+  from self
+
+  (step, rest) = name.cut('.')
+  (member_name, indexes) = step.cut('[')
+  member = @members[try @member_numbers.get(member_name)]
+  var start: Size = member.start, size: Size = member.size, shape = member.shape[..]
+  if indexes is some(list) {
+    for digits in (try list.strip_suffix("]")).split(',') {
+      index = try digits.trim().bytes.parse_digits(10)
+      length = try shape.first()
+      if index >= length { return none }
+      size /= length
+      start += index * size
+      shape = shape[1..]
+    }
+  }
+
+  inner_name = rest else return Selection { start, size, shape, group: member.group }
+
+  // A name such as `bodies.mass` would refer to entries that aren't next to each other.
+  if not shape.is_empty() { return none }
+  inner = try (try member.group).select(inner_name)
+  Selection { ..inner, start: start + inner.start }
 }

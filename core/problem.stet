@@ -5,6 +5,8 @@ pub type Problem =
   | duplicate_name(name: Text)
   | negative_size(name: Text)
   | too_large(name: Text)
+  | unknown_name(name: Text)
+  | not_an_entry(name: Text)
 
 Problem is Shown {
   fn text(self) -> Text {
@@ -13,6 +15,8 @@ Problem is Shown {
       :duplicate_name(name) => "{name} is declared twice"
       :negative_size(name) => "{name} has an axis of negative size"
       :too_large(name) => "{name} takes the vector past 2^32 entries"
+      :unknown_name(name) => "nothing is named \"{name}\""
+      :not_an_entry(name) => "{name} is an array or a group, and not one entry"
     }
   }
 }

@@ -1,4 +1,4 @@
-import flatvec { Layout, array, group, groups, matrix, scalar, series }
+import flatvec { Layout, Span, array, group, groups, matrix, scalar, series }
 import ./samples { Sample, names_of, parts_of }
 
 fn orbit() -> Layout {
@@ -11,8 +11,7 @@ fn orbit() -> Layout {
 }
 
 test "entries are in the order of their declaration, and the last index varies fastest" {
-  layout = orbit()
-  expect List.filled_by(layout.size, offset => layout.name_at(offset) else "?") == [
+  expect orbit().names() == [
     "rates.drag", "rates.spin.up",
     "coupling[0,0]", "coupling[0,1]", "coupling[0,2]",
     "coupling[1,0]", "coupling[1,1]", "coupling[1,2]",
@@ -58,4 +57,78 @@ test "a layout holds up to 2^32 entries" {
   expect Layout.new([groups("pair", [2], [largest])]) fails :too_large("pair")
   expect Layout.new([matrix("m", 2, huge)]) fails :too_large("m")
   expect Layout.new([array("empty", [huge, huge, 0])]).size == 0
+}
+
+test "a name covers an entry, a row, an array or a group" {
+  layout = orbit()
+  expect layout.offset_of("bodies[1].position[0]") == 12
+  expect layout.offset_of("coupling[1, 2]") == 7
+  expect layout.span_of("rates.drag") == Span { start: 0, end: 1 }
+  expect layout.span_of("coupling[1]") == Span { start: 5, end: 8 }
+  expect layout.span_of("coupling") == Span { start: 2, end: 8 }
+  expect layout.span_of("bodies[1]") == Span { start: 11, end: 14 }
+  expect layout.span_of("unused") == Span { start: 8, end: 8 }
+}
+
+test "a name that's misspelled, malformed or out of range is refused" {
+  name = each(
+    "",
+    ".",
+    "drag",
+    "rates.",
+    ".rates",
+    "rates..drag",
+    "rates.drag.x",
+    "rates[0]",
+    "rates[]",
+    "coupling[]",
+    "coupling[",
+    "coupling[0",
+    "coupling[0,]",
+    "coupling[0]x",
+    "coupling[0][0]",
+    "coupling[2]",
+    "coupling[0,3]",
+    "coupling[-1]",
+    "coupling[0,0,0]",
+    "coupling[0.0]",
+    "coupling[18446744073709551616]",
+    "unused[0]",
+    "bodies.mass",
+  )
+  expect orbit().span_of(name) fails :unknown_name(_)
+  expect orbit().offset_of(name) fails :unknown_name(_)
+}
+
+test "an array or a group isn't an entry, even if it has just one" {
+  name = each("coupling", "coupling[0]", "unused", "bodies[0]", "rates.spin")
+  expect orbit().offset_of(name) fails :not_an_entry(_)
+}
+
+test "every name leads back to its offset" (samples: List<Sample>) {
+  layout = Layout.new(parts_of(samples))
+  for offset, name in layout.names() { expect layout.offset_of(name) == offset }
+}
+
+test "the start of a name covers just the entries whose names start that way" (
+  samples: List<Sample>,
+  pick: u16,
+) {
+  parts = parts_of(samples)
+  names = names_of(parts)
+  if names.is_empty() { return }
+  name = names[Int(pick) % names.size]
+  for at, byte in name.bytes {
+    if byte is not '.' | '[' | ',' { continue }
+    span = Layout.new(parts).span_of(name[..at] + if byte == ',' { "]" } else { "" })
+    expect names[span.start..span.end] == names.filter(other => other.starts_with(name[..=at]))
+  }
+}
+
+test "groups can be nested deeply, and named in any script" {
+  var part = scalar("σ max")
+  for _ in 0..500 { part = group("g", [scalar("x"), part]) }
+  layout = Layout.new([part])
+  name = "g.".repeat(500) + "σ max"
+  expect layout.offset_of(name) == 500 and layout.name_at(500) == name
 }
