@@ -3,6 +3,7 @@
 
 pub module
 
+import ./core/declaration
 import ./core/layout
 import ./core/problem
 
@@ -11,6 +12,8 @@ pub type Count = layout.Count
 pub type Part = layout.Part
 pub type Layout = layout.Layout
 pub type Span = layout.Span
+pub type Declaration = declaration.Declaration
+pub type Entry = problem.Entry
 pub type Problem = problem.Problem
 
 // One number.

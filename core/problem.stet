@@ -1,5 +1,14 @@
 // The reasons why a call can be refused.
 
+import ./floats { is_same }
+
+pub data Entry { name: Text, value: F64 }
+
+// Interpolation would print -0 as 0, and a message would then call two zeros different.
+fn Entry.value_text(self) -> Text {
+  if is_same(@value, -0.0) { "-0" } else { "{@value}" }
+}
+
 pub type Problem =
   | bad_name(name: Text)
   | duplicate_name(name: Text)
@@ -7,6 +16,8 @@ pub type Problem =
   | too_large(name: Text)
   | unknown_name(name: Text)
   | not_an_entry(name: Text)
+  | frozen(entry: Entry)
+  | frozen_apart(first: Entry, second: Entry)
 
 Problem is Shown {
   fn text(self) -> Text {
@@ -17,6 +28,9 @@ Problem is Shown {
       :too_large(name) => "{name} takes the vector past 2^32 entries"
       :unknown_name(name) => "nothing is named \"{name}\""
       :not_an_entry(name) => "{name} is an array or a group, and not one entry"
+      :frozen(entry) => "{entry.name} is frozen at {entry.value_text()}"
+      :frozen_apart(a, b) =>
+        "can't tie {a.name}, frozen at {a.value_text()}, to {b.name}, frozen at {b.value_text()}"
     }
   }
 }

@@ -1,0 +1,118 @@
+// Keeps track of which offsets are tied and which are frozen.
+
+import graph { UnionFind }
+import ./floats { is_same }
+
+// The first of a set of tied entries is its leader. A frozen value is kept once, under the leader,
+// so a set can't be partly frozen.
+pub type Marks { ties: UnionFind, frozen: Map<Size, F64> }
+
+// The values at which two entries are frozen.
+pub data Clash { first: F64, second: F64 }
+
+pub spec fn Marks.leader(self, entry: Int) -> Int { @ties.smallest_in_set(entry) }
+
+pub spec fn Marks.are_tied(self, a: Int, b: Int) -> Bool { @leader(a) == @leader(b) }
+
+pub spec fn Marks.frozen_at(self, entry: Int) -> F64? { @frozen.get(@leader(entry)) }
+
+pub spec fn Marks.are_frozen_apart(self, a: Int, b: Int) -> Bool {
+  @frozen_at(a) is some(x) and @frozen_at(b) is some(y) and not identical(x, y)
+}
+
+pub spec fn Marks.is_blank(self) -> Bool {
+  every i: Size { @leader(i) == i and @frozen_at(i) is none }
+}
+
+// Everything that was tied to a is now tied to everything that was tied to b, and is frozen if
+// either was. Nothing else has changed.
+pub spec fn Marks.adds_tie(self, before: Marks, a: Int, b: Int) -> Bool {
+  (every i: Size {
+    every j: Size {
+      @are_tied(i, j)
+        == (before.are_tied(i, j)
+          or (before.is_tied_to_either(i, a, b) and before.is_tied_to_either(j, a, b)))
+    }
+  })
+    and every i: Size {
+      identical(
+        @frozen_at(i),
+        if before.is_tied_to_either(i, a, b) {
+          before.frozen_at(a) else before.frozen_at(b)
+        } else {
+          before.frozen_at(i)
+        },
+      )
+    }
+}
+
+spec fn Marks.is_tied_to_either(self, entry: Int, a: Int, b: Int) -> Bool {
+  @are_tied(entry, a) or @are_tied(entry, b)
+}
+
+// The entry and all that's tied to it are now frozen at the value, or are free if that's none.
+// Nothing else has changed.
+pub spec fn Marks.sets_frozen(self, before: Marks, entry: Int, value: F64?) -> Bool {
+  every i: Size {
+    @leader(i) == before.leader(i)
+      and identical(
+        @frozen_at(i),
+        if before.are_tied(i, entry) { value } else { before.frozen_at(i) },
+      )
+  }
+}
+
+// Looking up a leader shortens the paths to it, so marks can mean the same and not be identical.
+pub spec fn Marks.means_the_same(self, other: Marks) -> Bool {
+  every i: Size {
+    @leader(i) == other.leader(i) and identical(@frozen_at(i), other.frozen_at(i))
+  }
+}
+
+pub fn Marks.new() -> Marks {
+  claim result.is_blank()
+
+  Marks { ties: UnionFind.new(), frozen: Map() }
+}
+
+pub fn Marks.tie(edit self, a: Size, b: Size) fails Clash {
+  claim fails == (old self).are_frozen_apart(a, b)
+  claim if succeeds { @adds_tie(old self, a, b) } else { @means_the_same(old self) }
+
+  // No tie thaws an entry or moves a frozen value.
+  claim every i: Size {
+    (old self).frozen_at(i) is none or identical(@frozen_at(i), (old self).frozen_at(i))
+  }
+
+  leader_a = @ties.find(a)
+  leader_b = @ties.find(b)
+  if @frozen.get(leader_a) is some(first) and @frozen.get(leader_b) is some(second) {
+    if not is_same(first, second) { fail Clash { first, second } }
+  }
+
+  _ = @ties.union(a, b)
+  if @frozen.swap_remove(max(leader_a, leader_b)) is some(value) {
+    @frozen[min(leader_a, leader_b)] = value
+  }
+}
+
+pub fn Marks.freeze(edit self, entry: Size, value: F64) {
+  claim @sets_frozen(old self, entry, value)
+
+  leader = @ties.find(entry)
+  @frozen[leader] = value
+}
+
+pub fn Marks.thaw(edit self, entry: Size) {
+  claim @sets_frozen(old self, entry, none)
+
+  leader = @ties.find(entry)
+  _ = @frozen.swap_remove(leader)
+}
+
+pub fn Marks.frozen_value(edit self, entry: Size) -> F64? {
+  claim identical(result, @frozen_at(entry)) and @means_the_same(old self)
+
+  leader = @ties.find(entry)
+  @frozen.get(leader)
+}
