@@ -6,6 +6,7 @@ pub module
 import ./core/declaration
 import ./core/layout
 import ./core/problem
+import ./core/vector
 
 pub type Count = layout.Count
 
@@ -13,6 +14,7 @@ pub type Part = layout.Part
 pub type Layout = layout.Layout
 pub type Span = layout.Span
 pub type Declaration = declaration.Declaration
+pub type Vector = vector.Vector
 pub type Entry = problem.Entry
 pub type Problem = problem.Problem
 

@@ -3,7 +3,7 @@
 pub fn is_same(a: F64, b: F64) -> Bool {
   claim result == identical(a, b)
 
-  a.bits() == b.bits() or (a.is_nan() and b.is_nan())
+  a.bits() == b.bits()
 }
 
 expect is_same(1.5, 1.5) and is_same(0.0 / 0.0, -(0.0 / 0.0))

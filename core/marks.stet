@@ -116,3 +116,15 @@ pub fn Marks.frozen_value(edit self, entry: Size) -> F64? {
   leader = @ties.find(entry)
   @frozen.get(leader)
 }
+
+// Returns the leader of each entry below size.
+pub fn Marks.leaders(self, size: Size) -> List<Size> {
+  claim result.size == size
+  claim every i in 0..size { result[i] == @leader(i) and result[i] <= i }
+  claim every i in 0..size { result[result[i]] == result[i] }
+
+  @ties.labels(size)
+}
+
+// The value at which a leader's set is frozen.
+pub fn Marks.value_under(self, leader: Size) -> F64? { @frozen.get(leader) }

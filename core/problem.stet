@@ -18,6 +18,7 @@ pub type Problem =
   | not_an_entry(name: Text)
   | frozen(entry: Entry)
   | frozen_apart(first: Entry, second: Entry)
+  | wrong_size(expected: Size, given: Size)
 
 Problem is Shown {
   fn text(self) -> Text {
@@ -31,6 +32,8 @@ Problem is Shown {
       :frozen(entry) => "{entry.name} is frozen at {entry.value_text()}"
       :frozen_apart(a, b) =>
         "can't tie {a.name}, frozen at {a.value_text()}, to {b.name}, frozen at {b.value_text()}"
+      :wrong_size(expected, given) =>
+        "expected {expected.with_noun("value", "values")}, but got {given}"
     }
   }
 }

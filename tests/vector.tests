@@ -1,0 +1,67 @@
+import flatvec { Declaration, Vector, group, matrix, scalar, series }
+
+fn sample() -> Declaration {
+  var declared = Declaration.new([
+    series("position", 2),
+    group("rates", [scalar("birth"), scalar("death")]),
+    matrix("coupling", 2, 2),
+  ])
+  declared.freeze("position[0]", 9.0)
+  declared.tie("coupling[1,0]", "coupling[0,1]")
+  declared.tie("coupling[0,1]", "rates.death")
+  declared
+}
+
+test "a solver sees no frozen entry, and only the first of a chain" {
+  vector = Vector.new(sample())
+  expect vector.free_size() == 5
+  expect vector.free_names()
+    == ["position[1]", "rates.birth", "rates.death", "coupling[0,0]", "coupling[1,1]"]
+  expect vector.position_of("position[0]") is none
+  expect vector.position_of("coupling[1,0]") == 2 and vector.free_name_at(2) == "rates.death"
+  expect vector.free_name_at(each(-1, 5)) is none and vector.position_at(each(-1, 8)) is none
+}
+
+test "free entries start at the fill" {
+  expect Vector.new(sample()).get_part("position") == [9.0, 0.0]
+  expect Vector.new(sample(), fill: 0.5).get_part("position") == [9.0, 0.5]
+}
+
+test "unpacked values are read by name" {
+  var vector = Vector.new(sample())
+  vector.unpack([1.0, 2.0, 3.0, 4.0, 5.0])
+  expect vector.values() == [9.0, 1.0, 2.0, 3.0, 4.0, 3.0, 3.0, 5.0]
+  expect vector.get("rates.birth") == 2.0
+  expect vector.get_part("coupling[1]") == [3.0, 5.0]
+  expect vector.get("rates") fails :not_an_entry("rates")
+}
+
+test "unpacking and then packing keeps every bit" (bits: [u64; 5]) {
+  var vector = Vector.new(sample())
+  free = bits.map(pattern => F64.from_bits(pattern))
+  vector.unpack(free)
+  expect vector.pack().map(value => value.bits()) == free.map(value => value.bits())
+}
+
+test "a free vector of the wrong size is refused" {
+  var vector = Vector.new(sample())
+  expect vector.unpack(List.filled(each(0, 4, 6, 8), 1.0)) fails :wrong_size(5, _)
+  expect vector.pack() == [0.0; 5]
+}
+
+test "freezing any entry of a chain freezes them all" {
+  var declared = sample()
+  declared.freeze(each("rates.death", "coupling[0,1]", "coupling[1,0]"), 7.0)
+  var vector = Vector.new(declared)
+  vector.unpack([1.0, 2.0, 4.0, 5.0])
+  expect vector.values() == [9.0, 1.0, 2.0, 7.0, 4.0, 7.0, 7.0, 5.0]
+}
+
+test "a vector may have nothing free, or no entries at all" {
+  var declared = Declaration.new([scalar("only")])
+  declared.freeze("only", 3.0)
+  var vector = Vector.new(declared)
+  vector.unpack([])
+  expect vector.pack().is_empty() and vector.values() == [3.0]
+  expect Vector.new(Declaration.new([])).values().is_empty()
+}
