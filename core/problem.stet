@@ -19,6 +19,7 @@ pub type Problem =
   | frozen(entry: Entry)
   | frozen_apart(first: Entry, second: Entry)
   | wrong_size(expected: Size, given: Size)
+  | tied(first: Entry, second: Entry)
 
 Problem is Shown {
   fn text(self) -> Text {
@@ -34,6 +35,8 @@ Problem is Shown {
         "can't tie {a.name}, frozen at {a.value_text()}, to {b.name}, frozen at {b.value_text()}"
       :wrong_size(expected, given) =>
         "expected {expected.with_noun("value", "values")}, but got {given}"
+      :tied(a, b) =>
+        "{a.name} and {b.name} are tied, so they can't be {a.value_text()} and {b.value_text()}"
     }
   }
 }

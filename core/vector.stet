@@ -1,9 +1,10 @@
 // Holds the values of a declaration's entries, and packs and unpacks the free ones.
 
 import ./declaration { Declaration }
+import ./floats { is_same }
 import ./layout { Layout }
 import ./packing { Packing }
-import ./problem { Problem }
+import ./problem { Entry, Problem }
 
 // Only the free values can be written, and each is stored once. So tied entries can't drift apart,
 // and frozen ones can't move.
@@ -65,7 +66,7 @@ pub fn Vector.unpack(edit self, free: [F64]) fails Problem {
     }
   }
 
-  if free.size != @free.size { fail :wrong_size(expected: @free.size, given: free.size) }
+  check_size(free, @free.size)
   @free.clear()
   @free.extend(free)
 }
@@ -112,6 +113,119 @@ pub fn Vector.get_part(self, name: Str) -> List<F64> fails Problem {
 
   span = @layout.span_of(name)
   List.filled_by(span.size(), i => @value(span.start + i))
+}
+
+// Sets one entry, and so all that's tied to it. It's refused if that would change a frozen value.
+pub fn Vector.set(edit self, name: Str, value: F64) fails Problem {
+  claim if fails { identical(self, old self) }
+  claim if @layout.offset_of(name) returns offset {
+    if (old self).can_hold(offset, [value]) {
+      succeeds and @is_written(old self, offset, [value])
+    } else {
+      fails
+    }
+  }
+
+  @write(@layout.offset_of(name), [value])
+}
+
+// Sets the entries of an array, a row or a group, and so all that's tied to them. It's refused if
+// that would change a frozen value, or give tied entries different ones.
+pub fn Vector.set_part(edit self, name: Str, values: [F64]) fails Problem {
+  claim if fails { identical(self, old self) }
+  claim if @layout.span_of(name) returns span {
+    if values.size == span.size() and (old self).can_hold(span.start, values) {
+      succeeds and @is_written(old self, span.start, values)
+    } else {
+      fails
+    }
+  }
+
+  span = @layout.span_of(name)
+  check_size(values, span.size())
+  @write(span.start, values)
+}
+
+// Like set_part, for the whole flat vector.
+pub fn Vector.set_values(edit self, values: [F64]) fails Problem {
+  claim succeeds == (values.size == @layout.size and (old self).can_hold(0, values))
+  claim if succeeds { @is_written(old self, 0, values) } else { identical(self, old self) }
+
+  check_size(values, @layout.size)
+  @write(0, values)
+}
+
+fn check_size(values: [F64], expected: Size) fails Problem {
+  if values.size != expected { fail :wrong_size(expected, given: values.size) }
+}
+
+fn Vector.write(edit self, start: Size, values: [F64]) fails Problem {
+  require start + values.size <= @layout.size
+
+  claim succeeds == (old self).can_hold(start, values)
+  claim if succeeds { @is_written(old self, start, values) } else { identical(self, old self) }
+
+  @check_write(start, values)
+  for i, value in values {
+    if @packing.slots[start + i] is :free(position) { @free[position] = value }
+  }
+}
+
+fn Vector.check_write(self, start: Size, values: [F64]) fails Problem {
+  require start + values.size <= @layout.size
+
+  claim succeeds == @can_hold(start, values)
+
+  // For each free position, the index of the first value that's meant for it.
+  var first_writes = Map<Size, Size>()
+  for i, value in values {
+    invariant every position, index in first_writes {
+      index < i and @position_at(start + index) == position
+    }
+
+    invariant every k in 0..i {
+      match @packing.slots[start + k] {
+        :frozen(held) => identical(held, values[k])
+        :free(p) => first_writes.get(p) is some(index) and identical(values[index], values[k])
+      }
+    }
+
+    match @packing.slots[start + i] {
+      :frozen(held) => if not is_same(held, value) { fail :frozen(@entry(start + i, held)) }
+      :free(position) => {
+        first = first_writes.get_or_insert(position, i)
+        if not is_same(values[first], value) {
+          fail :tied(@entry(start + first, values[first]), @entry(start + i, value))
+        }
+      }
+    }
+  }
+}
+
+fn Vector.entry(self, offset: Int, value: F64) -> Entry {
+  Entry { name: @layout.entry_name(offset), value }
+}
+
+// The values, put in the entries from start on, would leave frozen entries as they are and tied
+// entries equal.
+pub spec fn Vector.can_hold(self, start: Size, values: [F64]) -> Bool {
+  start + values.size <= @layout.size and every i in 0..values.size {
+    if @position_at(start + i) is some(position) {
+      every j in 0..i {
+        if @position_at(start + j) == position { identical(values[j], values[i]) }
+      }
+    } else {
+      identical(values[i], @value(start + i))
+    }
+  }
+}
+
+// The entries from start on now have these values, and only they and those tied to them changed.
+pub spec fn Vector.is_written(self, before: Vector, start: Size, values: [F64]) -> Bool {
+  @is_declared_like(before) and @holds(start, values) and every position in 0..@free.size {
+    identical(@free[position], before.free[position])
+      or any i in 0..values.size { @position_at(start + i) == position }
+  }
 }
 
 // The entries from start on have these values.

@@ -1,4 +1,4 @@
-import flatvec { Declaration, Vector, group, matrix, scalar, series }
+import flatvec { Declaration, Entry, Vector, group, matrix, scalar, series }
 
 fn sample() -> Declaration {
   var declared = Declaration.new([
@@ -64,4 +64,39 @@ test "a vector may have nothing free, or no entries at all" {
   vector.unpack([])
   expect vector.pack().is_empty() and vector.values() == [3.0]
   expect Vector.new(Declaration.new([])).values().is_empty()
+}
+
+test "setting an entry sets those that are tied to it" {
+  var vector = Vector.new(sample())
+  vector.set("coupling[1,0]", 3.0)
+  expect vector.values() == [9.0, 0.0, 0.0, 3.0, 0.0, 3.0, 3.0, 0.0]
+  vector.set_part("rates", [1.0, 2.0])
+  expect vector.pack() == [0.0, 1.0, 2.0, 0.0, 0.0]
+  vector.set_values([9.0, 1.0, 2.0, 3.0, 4.0, 3.0, 3.0, 5.0])
+  expect vector.pack() == [1.0, 2.0, 3.0, 4.0, 5.0]
+}
+
+test "a frozen entry can only be set to the value that it has" {
+  var vector = Vector.new(sample())
+  vector.set_part("position", [9.0, 1.0])
+  expect vector.set("position[0]", 8.0) fails :frozen(Entry { name: "position[0]", .. })
+  var message = ""
+  vector.set_part("position", [8.0, 2.0]) catch problem { message = "{problem}" }
+  expect message == "position[0] is frozen at 9"
+  expect vector.get_part("position") == [9.0, 1.0]
+}
+
+test "tied entries can't be given different values" {
+  var vector = Vector.new(sample())
+  var message = ""
+  vector.set_part("coupling", [1.0, 2.0, 3.0, 4.0]) catch problem { message = "{problem}" }
+  expect message == "coupling[0,1] and coupling[1,0] are tied, so they can't be 2 and 3"
+  expect vector.pack() == [0.0; 5]
+}
+
+test "a part needs a value for each of its entries" {
+  var vector = Vector.new(sample())
+  expect vector.set_part("rates", [1.0]) fails :wrong_size(2, 1)
+  expect vector.set_part("rates", [1.0, 2.0, 3.0]) fails :wrong_size(2, 3)
+  expect vector.set_values(vector.pack()) fails :wrong_size(8, 5)
 }
