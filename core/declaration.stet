@@ -3,7 +3,7 @@
 import ./floats { is_same }
 import ./layout { Layout, Part }
 import ./marks { Marks }
-import ./problem { Entry, Problem }
+import ./problem { Entry, Problem, check_size }
 
 // A vector's parts, and which of their entries are tied or frozen.
 pub type Declaration { pub readonly layout: Layout, internal readonly marks: Marks }
@@ -40,6 +40,31 @@ pub fn Declaration.tie(edit self, first: Str, second: Str) fails Problem {
   }
 }
 
+// Ties each entry of an array, a row or a group to its counterpart in another of the same shape. If
+// any of those ties is refused, none is made.
+pub fn Declaration.tie_parts(edit self, first: Str, second: Str) fails Problem {
+  claim identical(@layout, old @layout)
+  claim if fails { @marks.means_the_same(old @marks) }
+
+  // Equal sizes aren't enough, since a 2 by 3 matrix would be tied to the wrong entries of a 3
+  // by 2.
+  if not @layout.have_same_shape(first, second) { fail :different_shapes(first, second) }
+  a = @layout.span_of(first).offsets()
+  b = @layout.span_of(second).offsets()
+
+  // One tie can cause a clash in a later one, so they're all tried on a copy first.
+  var trial = @marks.excerpt(a + b)
+  for i in 0..a.size {
+    trial.tie(i, a.size + i) catch clash {
+      fail :frozen_apart(@layout.entry(a[i], clash.first), @layout.entry(b[i], clash.second))
+    }
+  }
+
+  for i in 0..a.size {
+    @marks.tie(a[i], b[i]) catch _ { panic("the trial found no clash") }
+  }
+}
+
 // Fixes an entry at a value, along with all that's tied to it. It's refused if the entry is already
 // frozen at another value, which may have come through a tie that the caller has overlooked.
 pub fn Declaration.freeze(edit self, name: Str, value: F64) fails Problem {
@@ -61,6 +86,34 @@ pub fn Declaration.freeze(edit self, name: Str, value: F64) fails Problem {
   }
 
   @marks.freeze(offset, value)
+}
+
+// Freezes each entry of an array, a row or a group at its own value. If any is refused, or tied
+// entries are given different values, none is frozen.
+pub fn Declaration.freeze_part(edit self, name: Str, values: [F64]) fails Problem {
+  claim identical(@layout, old @layout)
+  claim if fails { @marks.means_the_same(old @marks) }
+
+  span = @layout.span_of(name)
+  check_size(values, span.size())
+
+  // For each leader, the index of the first value that's meant for its set.
+  var first_values = Map<Size, Size>()
+  for i, value in values {
+    invariant @marks.means_the_same(old @marks)
+
+    offset = span.start + i
+    if @marks.frozen_value(offset) is some(held) and not is_same(held, value) {
+      fail :frozen(@layout.entry(offset, held))
+    }
+
+    first = first_values.get_or_insert(@marks.find_leader(offset), i)
+    if not is_same(values[first], value) {
+      fail :tied(@layout.entry(span.start + first, values[first]), @layout.entry(offset, value))
+    }
+  }
+
+  for i, value in values { @marks.freeze(span.start + i, value) }
 }
 
 // Frees an entry or a whole part, along with all that's tied to it. The ties remain.

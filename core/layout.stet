@@ -1,6 +1,6 @@
 // Assigns offsets to a declaration's parts, and translates between offsets and names.
 
-import ./problem { Problem }
+import ./problem { Entry, Problem }
 
 // graph.UnionFind, which keeps the ties, takes no more. That many values would fill 32 GiB.
 const max_entries = 1 << 32
@@ -26,6 +26,8 @@ type Member { name: Text, shape: List<Int>, start: Count, size: Count, group: La
 pub data Span { start: Size, end: Size } where start <= end
 
 pub fn Span.size(self) -> Size { @end - @start }
+
+internal fn Span.offsets(self) -> List<Size> { List.filled_by(@size(), i => @start + i) }
 
 // What a name refers to. The shape has the axes for which the name gave no index.
 type Selection { start: Size, size: Size, shape: [Int], group: read Layout? }
@@ -91,6 +93,11 @@ internal fn Layout.entry_name(self, offset: Int) -> Text {
   name
 }
 
+// Describes an entry for a refusal.
+internal fn Layout.entry(self, offset: Int, value: F64) -> Entry {
+  Entry { name: @entry_name(offset), value }
+}
+
 // Returns the offset of one entry.
 pub fn Layout.offset_of(self, name: Str) -> Size fails Problem {
   claim if succeeds { result < @size }
@@ -109,6 +116,13 @@ pub fn Layout.span_of(self, name: Str) -> Span fails Problem {
   found = @select(name) else fail :unknown_name(name)
   if found.start + found.size > @size { panic("a layout contains its members") }
   Span { start: found.start, end: found.start + found.size }
+}
+
+// Whether two names have the same axes, and the same parts if they're groups.
+internal fn Layout.have_same_shape(self, first: Str, second: Str) -> Bool fails Problem {
+  a = @select(first) else fail :unknown_name(first)
+  b = @select(second) else fail :unknown_name(second)
+  a.shape == b.shape and a.group == b.group
 }
 
 fn Layout.select(self, name: Str) -> Selection? {

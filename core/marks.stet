@@ -117,6 +117,29 @@ pub fn Marks.frozen_value(edit self, entry: Size) -> F64? {
   @frozen.get(leader)
 }
 
+// Returns the marks of just some entries, which are numbered by their places in the list.
+pub fn Marks.excerpt(edit self, entries: [Size]) -> Marks {
+  claim @means_the_same(old self)
+
+  var excerpt = Marks.new(), first_places = Map<Size, Size>()
+  for place, entry in entries {
+    invariant @means_the_same(old self)
+
+    leader = @ties.find(entry)
+    first = first_places.get_or_insert(leader, place)
+    _ = excerpt.ties.union(first, place)
+    if @frozen.get(leader) is some(value) { excerpt.frozen[first] = value }
+  }
+
+  excerpt
+}
+
+pub fn Marks.find_leader(edit self, entry: Size) -> Size {
+  claim result == @leader(entry) and @means_the_same(old self)
+
+  @ties.find(entry)
+}
+
 // Returns the leader of each entry below size.
 pub fn Marks.leaders(self, size: Size) -> List<Size> {
   claim result.size == size

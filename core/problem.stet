@@ -20,6 +20,7 @@ pub type Problem =
   | frozen_apart(first: Entry, second: Entry)
   | wrong_size(expected: Size, given: Size)
   | tied(first: Entry, second: Entry)
+  | different_shapes(first: Text, second: Text)
 
 Problem is Shown {
   fn text(self) -> Text {
@@ -37,6 +38,11 @@ Problem is Shown {
         "expected {expected.with_noun("value", "values")}, but got {given}"
       :tied(a, b) =>
         "{a.name} and {b.name} are tied, so they can't be {a.value_text()} and {b.value_text()}"
+      :different_shapes(a, b) => "can't tie {a} to {b}, which has another shape"
     }
   }
+}
+
+pub fn check_size(values: [F64], expected: Size) fails Problem {
+  if values.size != expected { fail :wrong_size(expected, given: values.size) }
 }

@@ -4,7 +4,7 @@ import ./declaration { Declaration }
 import ./floats { is_same }
 import ./layout { Layout }
 import ./packing { Packing }
-import ./problem { Entry, Problem }
+import ./problem { Problem, check_size }
 
 // Only the free values can be written, and each is stored once. So tied entries can't drift apart,
 // and frozen ones can't move.
@@ -155,10 +155,6 @@ pub fn Vector.set_values(edit self, values: [F64]) fails Problem {
   @write(0, values)
 }
 
-fn check_size(values: [F64], expected: Size) fails Problem {
-  if values.size != expected { fail :wrong_size(expected, given: values.size) }
-}
-
 fn Vector.write(edit self, start: Size, values: [F64]) fails Problem {
   require start + values.size <= @layout.size
 
@@ -191,19 +187,15 @@ fn Vector.check_write(self, start: Size, values: [F64]) fails Problem {
     }
 
     match @packing.slots[start + i] {
-      :frozen(held) => if not is_same(held, value) { fail :frozen(@entry(start + i, held)) }
+      :frozen(held) => if not is_same(held, value) { fail :frozen(@layout.entry(start + i, held)) }
       :free(position) => {
         first = first_writes.get_or_insert(position, i)
         if not is_same(values[first], value) {
-          fail :tied(@entry(start + first, values[first]), @entry(start + i, value))
+          fail :tied(@layout.entry(start + first, values[first]), @layout.entry(start + i, value))
         }
       }
     }
   }
-}
-
-fn Vector.entry(self, offset: Int, value: F64) -> Entry {
-  Entry { name: @layout.entry_name(offset), value }
 }
 
 // The values, put in the entries from start on, would leave frozen entries as they are and tied

@@ -1,0 +1,64 @@
+import flatvec { Declaration, Entry, Vector, group, groups, matrix, scalar, series }
+
+fn sample() -> Declaration {
+  Declaration.new([series("x", 2), series("y", 2), matrix("m", 2, 2)])
+}
+
+test "parts are tied entry by entry" {
+  var declared = sample()
+  declared.tie_parts("m[1]", "x")
+  declared.tie_parts("y", "y")
+  var vector = Vector.new(declared)
+  vector.unpack([1.0, 2.0, 3.0, 4.0, 5.0, 6.0])
+  expect vector.get_part("m") == [5.0, 6.0, 1.0, 2.0]
+}
+
+test "freezing a part freezes the part that's tied to it" {
+  var declared = sample()
+  declared.tie_parts("x", "y")
+  declared.freeze_part("y", [1.0, 2.0])
+  vector = Vector.new(declared)
+  expect vector.free_size() == 4 and vector.get_part("x") == [1.0, 2.0]
+}
+
+test "parts of one size and different shapes can't be tied" {
+  peak = [scalar("height"), scalar("width")]
+  var declared = Declaration.new([
+    matrix("wide", 2, 3),
+    matrix("tall", 3, 2),
+    group("reference", peak),
+    groups("peaks", [2], peak),
+    group("reversed", peak.reversed()),
+  ])
+  expect declared.tie_parts("wide", "tall") fails :different_shapes("wide", "tall")
+  expect declared.tie_parts("reference", each("reversed", "tall[0]")) fails :different_shapes(_, _)
+  expect declared.tie_parts("reference", "peaks[2]") fails :unknown_name("peaks[2]")
+
+  declared.tie_parts("reference", "peaks[1]")
+  vector = Vector.new(declared)
+  expect vector.position_of("peaks[1].width") == vector.position_of("reference.width")
+}
+
+test "a clash that only the earlier pairs cause leaves nothing tied" {
+  var declared = sample()
+  declared.freeze_part("x", [1.0, 2.0])
+  declared.tie("y[0]", "y[1]")
+  expect declared.tie_parts("x", "y") fails :frozen_apart(
+    Entry { name: "x[1]", .. },
+    Entry { name: "y[1]", .. },
+  )
+  expect Vector.new(declared).position_of("y[0]") == 0
+}
+
+test "a part that's refused isn't frozen at all" {
+  var declared = sample()
+  declared.tie("m[0,1]", "m[1,0]")
+  declared.freeze("x[1]", 5.0)
+  expect declared.freeze_part("m", [1.0, 2.0, 3.0, 4.0]) fails :tied(
+    Entry { name: "m[0,1]", .. },
+    Entry { name: "m[1,0]", .. },
+  )
+  expect declared.freeze_part("x", [1.0, 2.0]) fails :frozen(Entry { name: "x[1]", .. })
+  expect declared.freeze_part("y", [1.0]) fails :wrong_size(2, 1)
+  expect Vector.new(declared).free_size() == 6
+}
