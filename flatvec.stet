@@ -16,6 +16,8 @@ pub type Span = layout.Span
 pub type Declaration = declaration.Declaration
 pub type Vector = vector.Vector
 pub type Entry = problem.Entry
+pub type Loss = problem.Loss
+pub type Cause = problem.Cause
 pub type Problem = problem.Problem
 
 // One number.

@@ -32,6 +32,8 @@ internal fn Span.offsets(self) -> List<Size> { List.filled_by(@size(), i => @sta
 // What a name refers to. The shape has the axes for which the name gave no index.
 type Selection { start: Size, size: Size, shape: [Int], group: read Layout? }
 
+fn Selection.is_entry(self) -> Bool { @shape.is_empty() and @group is none }
+
 pub fn Layout.new(parts: [Part]) -> Layout fails Problem { lay_out(parts, "") }
 
 // The prefix is the path to these parts, for a refusal to name them in full.
@@ -103,7 +105,7 @@ pub fn Layout.offset_of(self, name: Str) -> Size fails Problem {
   claim if succeeds { result < @size }
 
   found = @select(name) else fail :unknown_name(name)
-  if not found.shape.is_empty() or found.group is not none { fail :not_an_entry(name) }
+  if not found.is_entry() { fail :not_an_entry(name) }
   if found.start >= @size { panic("a layout contains its members") }
   found.start
 }
@@ -116,6 +118,19 @@ pub fn Layout.span_of(self, name: Str) -> Span fails Problem {
   found = @select(name) else fail :unknown_name(name)
   if found.start + found.size > @size { panic("a layout contains its members") }
   Span { start: found.start, end: found.start + found.size }
+}
+
+// For each entry, returns the offset that its name has in another layout, if that has such an
+// entry.
+internal fn Layout.offsets_in(self, other: Layout) -> List<Size?> {
+  claim result.size == @size
+
+  List.filled_by(@size, offset => other.find_entry(@entry_name(offset)))
+}
+
+fn Layout.find_entry(self, name: Str) -> Size? {
+  found = try @select(name)
+  if found.is_entry() { found.start } else { none }
 }
 
 // Whether two names have the same axes, and the same parts if they're groups.

@@ -9,6 +9,21 @@ fn Entry.value_text(self) -> Text {
   if is_same(@value, -0.0) { "-0" } else { "{@value}" }
 }
 
+// A value that couldn't be carried over to a changed declaration.
+pub data Loss { entry: Entry, cause: Cause }
+
+pub table Cause | phrase: Str {
+  removed       | "is no longer declared"
+  frozen        | "is now frozen at another value"
+  tied          | "is now tied to an entry with another value"
+}
+
+pub Loss is Shown {
+  fn text(self) -> Text {
+    "{@entry.name} was {@entry.value_text()}, and {@cause.phrase}"
+  }
+}
+
 pub type Problem =
   | bad_name(name: Text)
   | duplicate_name(name: Text)
@@ -21,6 +36,7 @@ pub type Problem =
   | wrong_size(expected: Size, given: Size)
   | tied(first: Entry, second: Entry)
   | different_shapes(first: Text, second: Text)
+  | would_lose(loss: Loss)
 
 Problem is Shown {
   fn text(self) -> Text {
@@ -39,6 +55,7 @@ Problem is Shown {
       :tied(a, b) =>
         "{a.name} and {b.name} are tied, so they can't be {a.value_text()} and {b.value_text()}"
       :different_shapes(a, b) => "can't tie {a} to {b}, which has another shape"
+      :would_lose(loss) => "a value would be lost: {loss}"
     }
   }
 }

@@ -1,10 +1,12 @@
 // Holds the values of a declaration's entries, and packs and unpacks the free ones.
 
+part carry
+
 import ./declaration { Declaration }
 import ./floats { is_same }
 import ./layout { Layout }
 import ./packing { Packing }
-import ./problem { Problem, check_size }
+import ./problem { Cause, Loss, Problem, check_size }
 
 // Only the free values can be written, and each is stored once. So tied entries can't drift apart,
 // and frozen ones can't move.

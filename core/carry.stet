@@ -1,0 +1,97 @@
+// Carries values from a vector to one whose declaration has changed.
+
+part of vector
+
+// Gives each entry the value that its name had in the earlier vector. Entries that are new keep the
+// values they have, unless they're tied to one that isn't. It's refused if any value would be lost.
+pub fn Vector.carry_from(edit self, earlier: Vector) fails Problem {
+  claim if fails { identical(self, old self) }
+  claim @is_declared_like(old self)
+  claim if succeeds and earlier.layout.offsets_in(@layout) returns targets {
+    every i, target in targets { target is some(j) and identical(@value(j), earlier.value(i)) }
+  }
+
+  before = copy @free
+  if @carry_from_lossy(earlier).first() is some(loss) {
+    @free = before
+    fail :would_lose(loss)
+  }
+}
+
+// Like carry_from, but it carries what it can, and returns what was lost. A frozen entry keeps its
+// frozen value, and entries that are now tied take the value that came first in the earlier vector.
+pub fn Vector.carry_from_lossy(edit self, earlier: Vector) -> List<Loss> {
+  claim @is_declared_like(old self)
+  claim if earlier.layout.offsets_in(@layout) returns targets {
+    @is_carried(old self, earlier, targets)
+      and result.size
+        == range_list(0, targets.size).count(i => not @keeps(targets[i], earlier.value(i)))
+  }
+
+  targets = earlier.layout.offsets_in(@layout)
+  @take_values(earlier, targets)
+  @losses(earlier, targets)
+}
+
+// `targets` has this vector's offset for each of the earlier one's.
+fn Vector.take_values(edit self, earlier: Vector, targets: [Size?]) {
+  require targets.size == earlier.layout.size
+
+  claim @is_declared_like(old self) and @is_carried(old self, earlier, targets)
+
+  // Going backward leaves tied entries with the first of their values.
+  for offset, target in reverse targets {
+    invariant @is_declared_like(old self) and @free.size == old @free.size
+    invariant every position in 0..@free.size {
+      if targets[offset..].find_where(each => (old self).target_position(each) == position)
+          is some(first) {
+        identical(@free[position], earlier.value(offset + first))
+      } else {
+        identical(@free[position], (old @free)[position])
+      }
+    }
+
+    if @target_position(target) is some(position) { @free[position] = earlier.value(offset) }
+  }
+}
+
+fn Vector.target_position(self, target: Size?) -> Size? { @position_at(try target) }
+
+fn Vector.losses(self, earlier: Vector, targets: [Size?]) -> List<Loss> {
+  require targets.size == earlier.layout.size
+
+  claim result.size
+    == range_list(0, targets.size).count(i => not @keeps(targets[i], earlier.value(i)))
+
+  var losses = List<Loss>()
+  for offset, target in targets {
+    value = earlier.value(offset)
+    if @cause_of_loss(target, value) is some(cause) {
+      losses.push(Loss { entry: earlier.layout.entry(offset, value), cause })
+    }
+  }
+
+  losses
+}
+
+fn Vector.cause_of_loss(self, target: Size?, value: F64) -> Cause? {
+  offset = target else return :removed
+  if is_same(@value(offset), value) { return none }
+  if @position_at(offset) is none { :frozen } else { :tied }
+}
+
+spec fn Vector.keeps(self, target: Size?, value: F64) -> Bool {
+  target is some(offset) and offset < @layout.size and identical(@value(offset), value)
+}
+
+// Each free position has the value of the first earlier entry that leads to it, or is unchanged if
+// none does.
+spec fn Vector.is_carried(self, before: Vector, earlier: Vector, targets: [Size?]) -> Bool {
+  every position in 0..@free.size {
+    if targets.find_where(target => before.target_position(target) == position) is some(first) {
+      identical(@free[position], earlier.value(first))
+    } else {
+      identical(@free[position], before.free[position])
+    }
+  }
+}
