@@ -73,6 +73,18 @@ pub fn Vector.unpack(edit self, free: [F64]) fails Problem {
   @free.extend(free)
 }
 
+// Turns a gradient that has a number for each offset into the one that a solver needs. A free value
+// moves all of its tied entries, so their derivatives add up.
+pub fn Vector.pack_gradient(self, gradient: [F64]) -> List<F64> fails Problem {
+  check_size(gradient, @layout.size)
+  var packed = List.filled(@free.size, 0.0)
+  for offset, slot in @packing.slots {
+    if slot is :free(position) { packed[position] += gradient[offset] }
+  }
+
+  packed
+}
+
 // Returns an entry's position in the free vector, or none if it's frozen or there's no such offset.
 pub fn Vector.position_at(self, offset: Int) -> Size? {
   (try @packing.slots.get(offset)).position()

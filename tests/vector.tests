@@ -100,3 +100,10 @@ test "a part needs a value for each of its entries" {
   expect vector.set_part("rates", [1.0, 2.0, 3.0]) fails :wrong_size(2, 3)
   expect vector.set_values(vector.pack()) fails :wrong_size(8, 5)
 }
+
+test "a gradient is summed over ties, and left out for frozen entries" {
+  vector = Vector.new(sample())
+  gradient = [1.0, 2.0, 4.0, 8.0, 16.0, 32.0, 64.0, 128.0]
+  expect vector.pack_gradient(gradient) == [2.0, 4.0, 104.0, 16.0, 128.0]
+  expect vector.pack_gradient(gradient[..5]) fails :wrong_size(8, 5)
+}
