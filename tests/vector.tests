@@ -107,3 +107,17 @@ test "a gradient is summed over ties, and left out for frozen entries" {
   expect vector.pack_gradient(gradient) == [2.0, 4.0, 104.0, 16.0, 128.0]
   expect vector.pack_gradient(gradient[..5]) fails :wrong_size(8, 5)
 }
+
+test "a long chain has one position, whichever end it's tied from" {
+  size = 50_000
+  is_backward = each(false, true)
+  var declared = Declaration.new([series("x", size)])
+  for step in 1..size {
+    i = if is_backward { size - step } else { step }
+    declared.tie("x[{i}]", "x[{i - 1}]")
+  }
+
+  expect Vector.new(declared).free_names() == ["x[0]"]
+  declared.freeze("x[{size - 1}]", 2.0)
+  expect Vector.new(declared).values().all(value => value == 2.0)
+}

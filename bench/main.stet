@@ -1,0 +1,41 @@
+// Times each call on three square matrices: one that is symmetric, one that is tied to it and one
+// that is frozen. The argument is their side.
+
+import flatvec { Declaration, Vector, matrix }
+
+fn timed<E>(label: Str, work: fn() fails E) fails E {
+  start = Clock.monotonic()
+  work()
+  Console.print("{label.pad_end(16)}{(Clock.monotonic() - start).ms()} ms")
+}
+
+fn main() -> u8 {
+  side = Env.args().first()?.to_int() else {
+    Log.line("give the side of the matrix, such as 1000")
+    return 2
+  }
+
+  var declared = Declaration.new(["m", "tied", "frozen"].map(name => matrix(name, side, side)))
+  Console.print("{declared.layout.size.with_commas()} entries")
+  timed("tie", () => {
+    for row in 0..side {
+      for column in 0..row { declared.tie("m[{row},{column}]", "m[{column},{row}]") }
+    }
+  })
+
+  timed("tie_parts", () => declared.tie_parts("m", "tied"))
+  timed("freeze_part", () => declared.freeze_part("frozen", List.filled(side * side, 1.0)))
+
+  var vector = Vector.new(Declaration.new([]))
+  timed("Vector.new", () => { vector = Vector.new(declared) })
+  timed("pack, unpack", () => vector.unpack(vector.pack()))
+  var values = List<F64>()
+  timed("values", () => { values = vector.values() })
+  timed("set_values", () => vector.set_values(values))
+  timed("pack_gradient", () => { _ = vector.pack_gradient(values) })
+  timed("free_names", () => { _ = vector.free_names() })
+  timed("thaw", () => declared.thaw("frozen"))
+  var later = Vector.new(declared)
+  timed("carry_from", () => later.carry_from(vector))
+  0
+}
