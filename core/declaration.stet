@@ -49,6 +49,9 @@ pub fn Declaration.tie_parts(edit self, first: Str, second: Str) fails Problem {
   // Equal sizes aren't enough, since a 2 by 3 matrix would be tied to the wrong entries of a 3
   // by 2.
   if not @layout.have_same_shape(first, second) { fail :different_shapes(first, second) }
+
+  // There's nothing to tie here, and both halves of the trial might not fit in 2^32 entries.
+  if @layout.span_of(first) == @layout.span_of(second) { return }
   a = @layout.span_of(first).offsets()
   b = @layout.span_of(second).offsets()
 

@@ -62,3 +62,9 @@ test "a part that's refused isn't frozen at all" {
   expect declared.freeze_part("y", [1.0]) fails :wrong_size(2, 1)
   expect Vector.new(declared).free_size() == 6
 }
+
+test "the largest part can be tied to itself" {
+  var declared = Declaration.new([series("x", 1 << 32)])
+  declared.tie_parts("x", "x")
+  expect declared.layout.size == 1 << 32
+}
