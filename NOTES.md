@@ -12,3 +12,15 @@
 5. Every offset has one name, and that name leads back to it.
 6. When the declaration changes, a value stays with its name, and none is lost without the caller being told.
 7. A call that's refused changes nothing.
+
+## Other rules
+- A part's name can't be empty, have `.`, `[` or `]` in it, or be used twice in one group. Names are compared exactly, but an index may have spaces around it.
+- An axis may have size 0, and a group may be empty.
+- An array or a group isn't an entry, even if it holds just one. So a scalar's value isn't carried into a series that takes its name.
+- Free positions are in the order of their first entries, whatever order the ties were made in.
+- An entry that's frozen, even through a tie, has to be thawed before it's frozen at another value. Repeating a tie or a freeze is allowed, and so is tying an entry to itself.
+- A tie can't be undone, except by making the declaration again.
+- Groups have the same shape only if their parts have the same names and shapes, in the same order.
+- A refused `tie_parts` names the first pair that would clash, counting the ties that the pairs before it would have made.
+- A renamed part counts as one removed and one added. Its values can be moved with `get_part` and `set_part`.
+- In a carry, a new entry keeps the value that it has, unless it's tied to one that's carried. In a lossy carry, a frozen value wins, and newly tied entries take the value that came first in the earlier vector.

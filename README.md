@@ -1,3 +1,101 @@
 # flatvec
 
-A flat vector divided into named, nested and shaped parts, with frozen and tied entries left out of the shorter vector that a solver sees.
+A flat vector divided into named, nested and shaped parts, with frozen and tied entries left out of the shorter vector that a solver sees. You think in positions, rates and matrices, and the solver gets a `List<F64>`.
+
+Add it to your program with `stet add PATH/TO/THIS/FOLDER local/flatvec`.
+
+```stet
+import local/flatvec { Declaration, Vector, group, matrix, scalar, series }
+
+fn declare(positions: Int) -> Declaration {
+  var declared = Declaration.new([
+    series("position", positions),
+    group("rates", [scalar("birth"), scalar("death")]),
+    matrix("coupling", 2, 2),
+  ])
+  declared.freeze("rates.death", 0.5)
+  declared.tie("coupling[0,1]", "coupling[1,0]")
+  declared
+}
+
+fn main() {
+  var vector = Vector.new(declare(2))
+  vector.set_part("position", [1.0, 2.0])
+  vector.set("coupling[1,0]", 3.0)
+
+  free = vector.pack()
+  Console.print("{free}")  // [1, 2, 0, 0, 3, 0]
+  vector.unpack(free.map(x => x + 10.0))  // Your solver goes here.
+
+  Console.print("{vector.get_part("rates")}")  // [10, 0.5]
+  Console.print("{vector.get_part("coupling")}")  // [10, 13, 13, 10]
+  Console.print(vector.layout.name_at(3) else "?")  // rates.death
+  Console.print(vector.free_name_at(3) else "?")  // coupling[0,0]
+
+  var larger = Vector.new(declare(3))
+  larger.carry_from(vector)
+  Console.print("{larger.values()}")  // [11, 12, 0, 10, 0.5, 10, 13, 13, 10]
+}
+```
+
+demo/main.stet fits a model with a small solver, grows it and fits it again.
+
+## Parts and names
+
+| Part | Its entries |
+|-|-|
+| `scalar("k")` | `k` |
+| `series("x", 3)` | `x[0]`, `x[1]`, `x[2]` |
+| `matrix("m", 2, 2)` | `m[0,0]`, `m[0,1]`, `m[1,0]`, `m[1,1]` |
+| `array("t", [2, 3, 4])` | `t[0,0,0]` to `t[1,2,3]` |
+| `group("rates", [scalar("k")])` | `rates.k` |
+| `groups("peaks", [2], [scalar("width")])` | `peaks[0].width`, `peaks[1].width` |
+
+Entries are laid out in that order, with no gaps. An entry's *offset* is its place in the whole vector, and its *position* is its place in the free vector. A call that takes a part also takes a row (`m[1]`), one of an array's groups (`peaks[0]`) or a single entry.
+
+## Calls
+
+A call that's refused fails with a `Problem`, which prints as a sentence, and changes nothing.
+
+| On a `Declaration` | What it does |
+|-|-|
+| `Declaration.new(parts)` | Assigns the offsets. |
+| `tie(a, b)`, `tie_parts(a, b)` | Ties two entries, or two parts of one shape entry by entry. |
+| `freeze(name, value)`, `freeze_part(name, values)` | Freezes entries, and all that's tied to them. |
+| `thaw(name)` | Frees an entry or a part, and all that's tied to it. |
+
+| On a `Vector` | What it does |
+|-|-|
+| `Vector.new(declared, fill = 0.0)` | Starts the free entries at `fill`. Later changes to the declaration need a new Vector. |
+| `pack()`, `unpack(free)`, `free_size()` | Gives and takes the solver's vector. |
+| `pack_gradient(gradient)` | Shortens a gradient of the whole vector, adding up tied entries. |
+| `get(name)`, `get_part(name)`, `values()` | Reads an entry, or copies out a part or the whole vector. |
+| `set(name, value)`, `set_part(name, values)`, `set_values(values)` | Writes them, and all that's tied to them. It's refused if a frozen value would change, or tied entries would differ. |
+| `free_name_at(position)`, `free_names()` | Names the solver's entries. Tied entries go by the first of their names. |
+| `position_of(name)`, `position_at(offset)` | Finds an entry in the solver's vector, or returns none if it's frozen. |
+| `carry_from(earlier)` | Takes each value from the entry of the same name. It's refused if one would be lost, because its entry is gone, or is now frozen at or tied to another value. |
+| `carry_from_lossy(earlier)` | Carries what it can, and returns a `Loss` for each of the rest. |
+
+| On the `layout` of either | What it does |
+|-|-|
+| `size`, `name_at(offset)`, `names()` | Counts and names the entries. |
+| `offset_of(name)`, `span_of(name)` | Returns an entry's offset, or a part's `start` and `end`. |
+
+A vector holds up to 2^32 entries. With 3 million, bench/main.stet packs and unpacks in about 1 ms, and carries all the values over in about 0.6 s. In a hot loop, look offsets up beforehand, and index one copy of `values()`.
+
+## What's proved
+
+The proofs are about calls that return, and take a name to mean whatever offsets the layout finds for it.
+
+- Unpacking and then packing returns the same free vector, and only one of the wrong size is refused. Packing and then unpacking restores every entry.
+- `tie` joins the chains of its two entries and no others, and freezes both if either was frozen. It's refused, with both names, just when they're frozen at different values. `freeze` freezes an entry's whole chain and nothing else.
+- Frozen entries have no position. Other entries share one just when they're tied, and every position belongs to some entry.
+- Unpacking, setting and carrying never change a frozen value. What's set reads back, and only those entries and their ties change.
+- A refused tie, freeze, set, unpack or carry changes nothing.
+- Once names are matched, a carry gives each free position the first earlier value that belongs to it, leaves the others alone, and reports as many losses as there are. That `carry_from` loses nothing is checked on every call.
+
+## What's only tested
+
+- Assigning offsets, naming them, finding them by name, and matching names between two declarations. These are compared with a plain listing of generated declarations. That a name's offsets are inside the vector is checked on every call.
+- What `tie_parts`, `freeze_part` and `thaw` do and when they refuse, and the names of the free positions. These are compared with a plain model.
+- `pack_gradient`, the wording of refusals, and what each `Loss` says.
