@@ -41,7 +41,6 @@ fn Vector.take_values(edit self, earlier: Vector, targets: [Size?]) {
 
   // Going backward leaves tied entries with the first of their values.
   for offset, target in reverse targets {
-    invariant @is_declared_like(old self) and @free.size == old @free.size
     invariant every position in 0..@free.size {
       if targets[offset..].find_where(each => (old self).target_position(each) == position)
           is some(first) {

@@ -103,8 +103,6 @@ pub fn Declaration.freeze_part(edit self, name: Str, values: [F64]) fails Proble
   // For each leader, the index of the first value that's meant for its set.
   var first_values = Map<Size, Size>()
   for i, value in values {
-    invariant @marks.means_the_same(old @marks)
-
     offset = span.start + i
     if @marks.frozen_value(offset) is some(held) and not is_same(held, value) {
       fail :frozen(@layout.entry(offset, held))

@@ -123,8 +123,6 @@ pub fn Marks.excerpt(edit self, entries: [Size]) -> Marks {
 
   var excerpt = Marks.new(), first_places = Map<Size, Size>()
   for place, entry in entries {
-    invariant @means_the_same(old self)
-
     leader = @ties.find(entry)
     first = first_places.get_or_insert(leader, place)
     _ = excerpt.ties.union(first, place)

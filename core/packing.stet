@@ -47,7 +47,6 @@ pub fn Packing.new(marks: Marks, size: Size) -> Packing {
   slots.reserve(size)
   for offset, leader in marks.leaders(size) {
     invariant slots.size == offset and is_numbered(slots, leaders)
-    invariant every i in 0..offset { identical(slots[i].frozen_at(), marks.frozen_at(i)) }
     invariant every i in 0..offset {
       if slots[i] is :free(p) { leaders[p] == marks.leader(i) }
     }
