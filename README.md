@@ -92,7 +92,7 @@ The proofs are about calls that return, and take a name to mean whatever offsets
 - Frozen entries have no position. Other entries share one just when they're tied, and every position belongs to some entry.
 - Unpacking, setting and carrying never change a frozen value. What's set reads back, and only those entries and their ties change.
 - A refused tie, freeze, set, unpack or carry changes nothing.
-- Once names are matched, a carry gives each free position the first earlier value that belongs to it, leaves the others alone, and reports as many losses as there are. That `carry_from` loses nothing is checked on every call.
+- Once names are matched, a carry gives each free position the first earlier value that belongs to it, leaves the others alone, and reports as many losses as there are. `carry_from` is never refused when every value can be kept. That it loses nothing is checked on every call.
 
 ## What's only tested
 

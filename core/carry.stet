@@ -11,6 +11,10 @@ pub fn Vector.carry_from(edit self, earlier: Vector) fails Problem {
     every i, target in targets { target is some(j) and identical(@value(j), earlier.value(i)) }
   }
 
+  claim if earlier.layout.offsets_in(@layout) returns targets {
+    if (old self).can_keep_all(earlier, targets) { succeeds }
+  }
+
   before = copy @free
   if @carry_from_lossy(earlier).first() is some(loss) {
     @free = before
@@ -42,19 +46,18 @@ fn Vector.take_values(edit self, earlier: Vector, targets: [Size?]) {
   // Going backward leaves tied entries with the first of their values.
   for offset, target in reverse targets {
     invariant every position in 0..@free.size {
-      if targets[offset..].find_where(each => (old self).target_position(each) == position)
-          is some(first) {
+      if targets[offset..].find_where(each => (old self).leads_to(each, position)) is some(first) {
         identical(@free[position], earlier.value(offset + first))
       } else {
         identical(@free[position], (old @free)[position])
       }
     }
 
-    if @target_position(target) is some(position) { @free[position] = earlier.value(offset) }
+    if target is some(own) and @position_at(own) is some(position) {
+      @free[position] = earlier.value(offset)
+    }
   }
 }
-
-fn Vector.target_position(self, target: Size?) -> Size? { @position_at(try target) }
 
 fn Vector.losses(self, earlier: Vector, targets: [Size?]) -> List<Loss> {
   require targets.size == earlier.layout.size
@@ -83,11 +86,28 @@ spec fn Vector.keeps(self, target: Size?, value: F64) -> Bool {
   target is some(offset) and offset < @layout.size and identical(@value(offset), value)
 }
 
+spec fn Vector.leads_to(self, target: Size?, position: Int) -> Bool {
+  target is some(offset) and @position_at(offset) == position
+}
+
+// Every earlier entry is still declared, and none is frozen at or tied to another value.
+spec fn Vector.can_keep_all(self, earlier: Vector, targets: [Size?]) -> Bool {
+  every i, target in targets {
+    if target is some(offset) and @position_at(offset) is some(position) {
+      every k in 0..i {
+        if @leads_to(targets[k], position) { identical(earlier.value(k), earlier.value(i)) }
+      }
+    } else {
+      @keeps(target, earlier.value(i))
+    }
+  }
+}
+
 // Each free position has the value of the first earlier entry that leads to it, or is unchanged if
 // none does.
 spec fn Vector.is_carried(self, before: Vector, earlier: Vector, targets: [Size?]) -> Bool {
   every position in 0..@free.size {
-    if targets.find_where(target => before.target_position(target) == position) is some(first) {
+    if targets.find_where(target => before.leads_to(target, position)) is some(first) {
       identical(@free[position], earlier.value(first))
     } else {
       identical(@free[position], before.free[position])
