@@ -1,24 +1,25 @@
 // Compares the package with a plain model, which keeps each tie as it was made and follows chains
 // by searching.
 
-import flatvec { Declaration, Vector, matrix }
+import flatvec { Declaration, Entry, Problem, Vector, matrix }
+import ./samples { Level }
 
-const entry_count = 6
+const side = 3
+const entry_count = side * side
 
-// The entries are those of a 3 by 2 matrix, whose rows serve as parts.
+// The entries are those of a square matrix, whose rows serve as parts.
 type Offset = Int where 0 <= it < entry_count
-type Row = Int where 0 <= it < 3
-type Level = Int where 1 <= it <= 3
+type Row = Int where 0 <= it < side
 
 type Step =
   | tie(Offset, Offset)
   | tie_rows(Row, Row)
   | freeze(Offset, Level)
-  | freeze_row(Row, Level, Level)
+  | freeze_row(Row, [Level; side])
   | thaw(Offset)
   | thaw_row(Row)
 
-data Model { ties: List<(Int, Int)> = [], frozen: List<Int?> = List.filled(entry_count, none) }
+data Model { ties: List<(Int, Int)> = [], frozen: List<Level?> = List.filled(entry_count, none) }
 
 fn Model.chain(self, offset: Int) -> Set<Int> {
   var found = Set.of([offset])
@@ -31,44 +32,59 @@ fn Model.chain(self, offset: Int) -> Set<Int> {
   found
 }
 
-// Returns none if the step is refused.
-fn Model.after(self, step: Step) -> Model? {
+fn Model.mark(edit self, offset: Int, level: Level?) {
+  for other in @chain(offset) { @frozen[other] = level }
+}
+
+fn Model.tie(edit self, a: Int, b: Int) fails Problem {
+  if @frozen[a] is some(x) and @frozen[b] is some(y) and x != y {
+    fail :frozen_apart(entry(a, x), entry(b, y))
+  }
+
+  @ties.push((a, b))
+  @mark(a, @frozen[a] else @frozen[b])
+}
+
+fn Model.freeze(edit self, start: Int, levels: [Level]) fails Problem {
+  for i, level in levels {
+    if @frozen[start + i] is some(held) and held != level { fail :frozen(entry(start + i, held)) }
+    for k in 0..i {
+      if @chain(start + k).has(start + i) and levels[k] != level {
+        fail :tied(entry(start + k, levels[k]), entry(start + i, level))
+      }
+    }
+  }
+
+  for i, level in levels { @mark(start + i, level) }
+}
+
+fn Model.after(self, step: Step) -> Model fails Problem {
   var next = self
   match step {
-    :tie(a, b) => {
-      next.ties.push((a, b))
-      if @frozen[a] is some(level) { return next.after(:freeze(a, level)) }
-      if @frozen[b] is some(level) { return next.after(:freeze(b, level)) }
-    }
-    :freeze(offset, level) => for other in @chain(offset) {
-      if @frozen[other] is some(held) and held != level { return none }
-      next.frozen[other] = level
-    }
-    :thaw(offset) => for other in @chain(offset) { next.frozen[other] = none }
-    :tie_rows(a, b) => return (try @after(:tie(2 * a, 2 * b))).after(:tie(2 * a + 1, 2 * b + 1))
-    :freeze_row(row, x, y) =>
-      return (try @after(:freeze(2 * row, x))).after(:freeze(2 * row + 1, y))
-    :thaw_row(row) => return (try @after(:thaw(2 * row))).after(:thaw(2 * row + 1))
+    :tie(a, b) => next.tie(a, b)
+    :tie_rows(a, b) => for i in 0..side { next.tie(side * a + i, side * b + i) }
+    :freeze(offset, level) => next.freeze(offset, [level])
+    :freeze_row(row, levels) => next.freeze(side * row, levels)
+    :thaw(offset) => next.mark(offset, none)
+    :thaw_row(row) => for i in 0..side { next.mark(side * row + i, none) }
   }
 
   next
 }
 
-fn name(offset: Int) -> Text { "m[{offset / 2},{offset % 2}]" }
+fn name(offset: Int) -> Text { "m[{offset / side},{offset % side}]" }
 
-fn apply(edit declared: Declaration, step: Step) -> Bool {
+fn entry(offset: Int, level: Level) -> Entry { Entry { name: name(offset), value: level.value() } }
+
+fn apply(edit declared: Declaration, step: Step) fails Problem {
   match step {
     :tie(a, b) => declared.tie(name(a), name(b))
     :tie_rows(a, b) => declared.tie_parts("m[{a}]", "m[{b}]")
-    :freeze(offset, level) => declared.freeze(name(offset), F64(level))
-    :freeze_row(row, x, y) => declared.freeze_part("m[{row}]", [F64(x), F64(y)])
+    :freeze(offset, level) => declared.freeze(name(offset), level.value())
+    :freeze_row(row, levels) => declared.freeze_part("m[{row}]", levels.map(each => each.value()))
     :thaw(offset) => declared.thaw(name(offset))
     :thaw_row(row) => declared.thaw("m[{row}]")
-  } catch _ {
-    return false
   }
-
-  true
 }
 
 fn compare(declared: Declaration, model: Model) {
@@ -86,16 +102,22 @@ fn compare(declared: Declaration, model: Model) {
     position = leaders.find_where(leader => model.chain(leader).has(offset))
     expect vector.position_of(name(offset)) == position
     if position is some(at) { expect value == free[at] }
-    if model.frozen[offset] is some(level) { expect value == F64(level) }
+    if model.frozen[offset] is some(level) { expect value.bits() == level.value().bits() }
   }
 }
 
 test "any run of ties, freezes and thaws agrees with the model" (steps: List<Step>) {
-  var declared = Declaration.new([matrix("m", 3, 2)]), model = Model {}
+  var declared = Declaration.new([matrix("m", side, side)]), model = Model {}
   for step in steps {
-    next = model.after(step)
-    expect apply(edit declared, step) == (next is not none)
-    model = next else model
+    // Refusals are compared as text, since `==` can't tell 0 from -0, or match a NaN.
+    var refusal = "", expected = ""
+    apply(edit declared, step) catch problem { refusal = "{problem}" }
+    model = model.after(step) catch problem {
+      expected = "{problem}"
+      model
+    }
+
+    expect refusal == expected
     compare(declared, model)
   }
 }

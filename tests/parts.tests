@@ -68,3 +68,48 @@ test "the largest part can be tied to itself" {
   declared.tie_parts("x", "x")
   expect declared.layout.size == 1 << 32
 }
+
+test "every entry of a long part is tied, frozen and thawed" {
+  size = 1000
+  values = List.filled_by(size, i => F64(i + 1))
+  var declared = Declaration.new([series("x", size), scalar("between"), series("y", size)])
+  declared.tie_parts("y", "x")
+  expect Vector.new(declared).free_size() == size + 1
+
+  declared.freeze_part("x", values)
+  frozen = Vector.new(declared)
+  expect frozen.free_names() == ["between"] and frozen.get_part("y") == values
+
+  declared.thaw("y")
+  var thawed = Vector.new(declared)
+  thawed.unpack(values + [-1.0])
+  expect thawed.values() == values + [-1.0] + values
+}
+
+test "freezing a part tells 0 from -0" {
+  var declared = sample()
+  declared.freeze("x[1]", 0.0)
+  declared.tie("y[0]", "y[1]")
+  expect declared.freeze_part("x", [1.0, -0.0]) fails :frozen(Entry { name: "x[1]", .. })
+  expect declared.freeze_part("y", [0.0, -0.0]) fails :tied(_, _)
+  expect 1.0 / Vector.new(declared).get("x[1]") == F64.infinity()
+}
+
+test "freezing a part takes a NaN to be the same as a NaN" {
+  nan = 0.0 / 0.0
+  var declared = sample()
+  declared.freeze("x[1]", nan)
+  declared.tie("y[0]", "y[1]")
+  declared.freeze_part("x", [1.0, nan])
+  declared.freeze_part("y", [nan, nan])
+  expect Vector.new(declared).values().count(value => value.is_nan()) == 3
+}
+
+test "a refused tie of parts gives each name its own frozen value" {
+  var declared = sample()
+  declared.freeze("x[1]", 1.0)
+  declared.freeze("y[1]", 2.0)
+  var message = ""
+  declared.tie_parts("y", "x") catch problem { message = "{problem}" }
+  expect message == "can't tie y[1], frozen at 2, to x[1], frozen at 1"
+}

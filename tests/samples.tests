@@ -2,6 +2,17 @@
 
 import flatvec { Part, array, groups }
 
+// A few values, among them those that `==` gets wrong.
+pub type Level = one | two | zero | minus_zero | nan
+
+pub table Level.value(self) -> F64 {
+  :one        => 1.0
+  :two        => 2.0
+  :zero       => 0.0
+  :minus_zero => -0.0
+  :nan        => 0.0 / 0.0
+}
+
 // There are few names and lengths, so that two declarations often have entries in common.
 pub type Label = a | b | ab
 pub type Length = Int where 0 <= it <= 3
