@@ -1,4 +1,5 @@
-import flatvec { Declaration, Entry, Vector, group, groups, matrix, scalar, series }
+import flatvec { Declaration, Entry, Part, Vector, group, groups, matrix, scalar, series }
+import ./samples { Sample, names_of, parts_of }
 
 fn sample() -> Declaration {
   Declaration.new([series("x", 2), series("y", 2), matrix("m", 2, 2)])
@@ -37,6 +38,53 @@ test "parts of one size and different shapes can't be tied" {
   declared.tie_parts("reference", "peaks[1]")
   vector = Vector.new(declared)
   expect vector.position_of("peaks[1].width") == vector.position_of("reference.width")
+}
+
+test "groups whose parts differ in any way, however deep, can't be tied" {
+  (first, second) = each(
+    (matrix("m", 2, 3), matrix("m", 3, 2)),
+    (matrix("m", 2, 3), series("m", 6)),
+    (matrix("m", 2, 3), matrix("n", 2, 3)),
+    (matrix("m", 0, 3), matrix("m", 0, 2)),
+    (scalar("k"), series("k", 1)),
+    (scalar("k"), group("k", [scalar("k")])),
+    (group("g", [scalar("a"), scalar("b")]), group("g", [scalar("b"), scalar("a")])),
+    (group("g", [series("a", 1), series("b", 2)]), group("g", [series("a", 2), series("b", 1)])),
+    (group("g", [scalar("a")]), group("g", [scalar("a"), series("b", 0)])),
+  )
+  var one = first, other = second
+  for _ in 0..3 {
+    var declared = Declaration.new([group("one", [one]), group("other", [other])])
+    expect declared.tie_parts("one", "other") fails :different_shapes("one", "other")
+    one = groups("outer", [2], [one])
+    other = groups("outer", [2], [other])
+  }
+}
+
+fn transposed(parts: [Part]) -> List<Part> {
+  parts.map(part => {
+    Part { ..part, shape: part.shape.reversed(), parts: part.parts.map(inner => transposed(inner)) }
+  })
+}
+
+test "groups are tied name by name if they're declared alike, and otherwise not at all" (
+  samples: List<Sample>,
+) {
+  parts = parts_of(samples)
+  for others in [parts, transposed(parts), parts.reversed()] {
+    var declared = Declaration.new([group("one", parts), group("other", others)])
+    if others != parts {
+      expect declared.tie_parts("one", "other") fails :different_shapes("one", "other")
+      continue
+    }
+
+    declared.tie_parts("one", "other")
+    vector = Vector.new(declared)
+    for position, name in names_of(parts) {
+      expect vector.position_of("one.{name}") == position
+      expect vector.position_of("other.{name}") == position
+    }
+  }
 }
 
 test "a clash that only the earlier pairs cause leaves nothing tied" {

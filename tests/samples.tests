@@ -16,19 +16,18 @@ pub table Level.value(self) -> F64 {
 // There are few names and lengths, so that two declarations often have entries in common.
 pub type Label = a | b | ab
 pub type Length = Int where 0 <= it <= 3
-pub data Leaf { label: Label, axes: [Length?; 3] }
-pub data Sample { label: Label, axes: [Length?; 2], leaves: List<Leaf>? }
+pub data Sample { label: Label, axes: [Length?; 3], inner: List<Sample>? }
 
-pub fn parts_of(samples: [Sample]) -> List<Part> {
+// Groups nest to any depth. So that there aren't too many entries to list, a part and the groups
+// around it have no more than `spare_axes` between them.
+pub fn parts_of(samples: [Sample], spare_axes: Int = 5) -> List<Part> {
   without_duplicates(samples.map(sample => {
-    shape = shape_of(sample.axes)
-    leaves = sample.leaves else return array(sample.label.name, shape)
-    inner = leaves.map(leaf => array(leaf.label.name, shape_of(leaf.axes)))
-    groups(sample.label.name, shape, without_duplicates(inner))
+    lengths = sample.axes.filter_map(axis => Int(try axis))
+    shape = lengths.first_items(spare_axes)
+    inner = sample.inner else return array(sample.label.name, shape)
+    groups(sample.label.name, shape, parts_of(inner, spare_axes - shape.size))
   }))
 }
-
-fn shape_of(axes: [Length?]) -> List<Int> { axes.filter_map(axis => Int(try axis)) }
 
 fn without_duplicates(parts: [Part]) -> List<Part> {
   Map.of(parts, part => (part.name, part)).values()
