@@ -1,5 +1,5 @@
-import flatvec { Declaration, Loss, Part, Vector, group, matrix, scalar, series }
-import ./samples { Sample, names_of, parts_of }
+import flatvec { Cause, Declaration, Entry, Loss, Part, Vector, group, matrix, scalar, series }
+import ./samples { Level, Sample, names_of, parts_of }
 
 // A vector whose values are 1, 2, 3 and so on.
 fn counting(parts: [Part]) -> Vector {
@@ -67,4 +67,75 @@ test "every value stays with its name or is reported" (first: List<Sample>, seco
   expect later.values()
     == new_names.map(name => old_names.find(name).map(i => F64(i + 1)) else -1.0)
   expect losses.map(loss => loss.entry.name) == old_names.filter(name => not new_names.has(name))
+}
+
+// Entries are picked by a small number, so that the marks often meet.
+type Pick = Int where 0 <= it < 8
+type Mark = tie(Pick, Pick) | freeze(Pick, Level)
+
+// A vector with whichever of the marks aren't refused, whose free values run through the levels.
+fn marked(parts: [Part], marks: [Mark], levels: [Level; 5]) -> Vector {
+  names = names_of(parts)
+  var declared = Declaration.new(parts)
+  for mark in marks {
+    match mark {
+      :tie(a, b) => if max(a, b) < names.size { declared.tie(names[a], names[b]) }
+      :freeze(a, level) => if a < names.size { declared.freeze(names[a], level.value()) }
+    } catch :frozen_apart(_, _) | :frozen(_) {}
+  }
+
+  var vector = Vector.new(declared)
+  vector.unpack(List.filled_by(vector.free_size(), i => levels[i % levels.size].value()))
+  vector
+}
+
+fn bits_of(vector: Vector) -> List<u64> { vector.values().map(value => value.bits()) }
+
+// A plain carry, which sets one name at a time and lets the first value for a position stand.
+fn carry_by_hand(edit later: Vector, later_names: [Text], entries: [Entry]) -> List<Loss> {
+  var losses = List<Loss>(), taken = Set<Int>()
+  for entry in entries {
+    if not later_names.has(entry.name) {
+      losses.push(Loss { entry, cause: :removed })
+      continue
+    }
+
+    position = later.position_of(entry.name)
+    if position is some(at) and not taken.has(at) {
+      taken.add(at)
+      later.set(entry.name, entry.value)
+    } else if later.get(entry.name).bits() != entry.value.bits() {
+      cause: Cause = if position is none { :frozen } else { :tied }
+      losses.push(Loss { entry, cause })
+    }
+  }
+
+  losses
+}
+
+test "a carry between tied and frozen vectors agrees with one made by hand" (
+  samples: [List<Sample>; 2],
+  marks: [List<Mark>; 2],
+  levels: [[Level; 5]; 2],
+) {
+  // Two generated declarations may have few names in common, so they're given some more.
+  first = [series("x", 3), matrix("m", 2, 2)] + parts_of(samples[0])
+  earlier = marked(first, marks[0], levels[0])
+  values = earlier.values()
+  names = names_of(first)
+  entries = List.filled_by(names.size, i => Entry { name: names[i], value: values[i] })
+
+  changed = [matrix("m", 2, 3), series("x", 2)] + parts_of(samples[1])
+  for second in [first, first.reversed(), changed] {
+    later = marked(second, marks[1], levels[1])
+    var expected = copy later, lossy = copy later, strict = copy later
+    losses = carry_by_hand(edit expected, names_of(second), entries).map(loss => "{loss}")
+    expect lossy.carry_from_lossy(earlier).map(loss => "{loss}") == losses
+    expect bits_of(lossy) == bits_of(expected)
+
+    var refusal: Text? = none
+    strict.carry_from(earlier) catch :would_lose(loss) { refusal = "{loss}" }
+    expect refusal == losses.first()
+    expect bits_of(strict) == bits_of(if losses.is_empty() { expected } else { later })
+  }
 }
