@@ -94,6 +94,12 @@ fn compare(declared: Declaration, model: Model) {
 
   var vector = Vector.new(declared)
   expect vector.free_names() == leaders.map(offset => name(offset))
+  for position, offset in leaders { expect vector.free_name_at(position) == name(offset) }
+
+  // With a power of two for each entry, a sum shows which ones went into it.
+  gradient = List.filled_by(entry_count, offset => F64(1 << offset))
+  expect vector.pack_gradient(gradient)
+    == leaders.map(leader => F64(model.chain(leader).keys().sum(offset => 1 << offset)))
 
   free = leaders.map(offset => F64(100 + offset))
   vector.unpack(free)
