@@ -94,8 +94,19 @@ pub fn Declaration.freeze(edit self, name: Str, value: F64) fails Problem {
 // Freezes each entry of an array, a row or a group at its own value. If any is refused, or tied
 // entries are given different values, none is frozen.
 pub fn Declaration.freeze_part(edit self, name: Str, values: [F64]) fails Problem {
+  spec before = old @marks
+
   claim identical(@layout, old @layout)
-  claim if fails { @marks.means_the_same(old @marks) }
+  claim if fails { @marks.means_the_same(before) }
+  claim if @layout.span_of(name) returns span {
+    if values.size == span.size() and before.can_freeze(span.start, values) {
+      succeeds and @marks.freezes_all(before, span.start, values)
+    } else {
+      fails
+    }
+  }
+
+  claim @marks.keeps_frozen_values(before)
 
   span = @layout.span_of(name)
   check_size(values, span.size())
@@ -103,6 +114,16 @@ pub fn Declaration.freeze_part(edit self, name: Str, values: [F64]) fails Proble
   // For each leader, the index of the first value that's meant for its set.
   var first_values = Map<Size, Size>()
   for i, value in values {
+    invariant @marks.means_the_same(before) and before.can_freeze(span.start, values[..i])
+    invariant every leader, index in first_values {
+      index < i and before.leader(span.start + index) == leader
+    }
+
+    invariant every k in 0..i {
+      first_values.get(before.leader(span.start + k)) is some(index)
+        and identical(values[index], values[k])
+    }
+
     offset = span.start + i
     if @marks.frozen_value(offset) is some(held) and not is_same(held, value) {
       fail :frozen(@layout.entry(offset, held))
@@ -114,11 +135,28 @@ pub fn Declaration.freeze_part(edit self, name: Str, values: [F64]) fails Proble
     }
   }
 
-  for i, value in values { @marks.freeze(span.start + i, value) }
+  for i, value in values {
+    invariant @marks.freezes_all(before, span.start, values[..i])
+    invariant @marks.keeps_frozen_values(before)
+
+    @marks.freeze(span.start + i, value)
+  }
 }
 
 // Frees an entry or a whole part, along with all that's tied to it. The ties remain.
 pub fn Declaration.thaw(edit self, name: Str) fails Problem {
+  spec before = old @marks
+
+  claim identical(@layout, old @layout)
+  claim if fails { @marks.means_the_same(before) }
+  claim if @layout.span_of(name) returns span {
+    succeeds and @marks.thaws_all(before, span.start, span.end)
+  }
+
   span = @layout.span_of(name)
-  for offset in span.start..span.end { @marks.thaw(offset) }
+  for offset in span.start..span.end {
+    invariant @marks.thaws_all(before, span.start, offset)
+
+    @marks.thaw(offset)
+  }
 }

@@ -62,6 +62,48 @@ pub spec fn Marks.sets_frozen(self, before: Marks, entry: Int, value: F64?) -> B
   }
 }
 
+// The offsets `start..end` and all that's tied to them are now free. Nothing else has changed.
+pub spec fn Marks.thaws_all(self, before: Marks, start: Int, end: Int) -> Bool {
+  every i: Size {
+    @leader(i) == before.leader(i)
+      and identical(
+        @frozen_at(i),
+        if before.is_tied_into(i, start, end) { none } else { before.frozen_at(i) },
+      )
+  }
+}
+
+// The entries from start on are now frozen at these values, and so is all that's tied to them.
+// Nothing else has changed.
+pub spec fn Marks.freezes_all(self, before: Marks, start: Int, values: [F64]) -> Bool {
+  (every k, value in values { identical(@frozen_at(start + k), some(value)) }) and every i: Size {
+    @leader(i) == before.leader(i)
+      and (identical(@frozen_at(i), before.frozen_at(i))
+        or before.is_tied_into(i, start, start + values.size))
+  }
+}
+
+// The values, given to the entries from start on, would leave frozen entries as they are and tied
+// entries equal.
+pub spec fn Marks.can_freeze(self, start: Int, values: [F64]) -> Bool {
+  every i, value in values {
+    (if @frozen_at(start + i) is some(held) { identical(held, value) }) and every k in 0..i {
+      if @are_tied(start + k, start + i) { identical(values[k], value) }
+    }
+  }
+}
+
+pub spec fn Marks.is_tied_into(self, entry: Int, start: Int, end: Int) -> Bool {
+  any other in start..end { @are_tied(entry, other) }
+}
+
+// No entry has been thawed, and no frozen value has moved.
+pub spec fn Marks.keeps_frozen_values(self, before: Marks) -> Bool {
+  every i: Size {
+    before.frozen_at(i) is none or identical(@frozen_at(i), before.frozen_at(i))
+  }
+}
+
 // Looking up a leader shortens the paths to it, so marks can mean the same and not be identical.
 pub spec fn Marks.means_the_same(self, other: Marks) -> Bool {
   every i: Size {
@@ -78,11 +120,7 @@ pub fn Marks.new() -> Marks {
 pub fn Marks.tie(edit self, a: Size, b: Size) fails Clash {
   claim fails == (old self).are_frozen_apart(a, b)
   claim if succeeds { @adds_tie(old self, a, b) } else { @means_the_same(old self) }
-
-  // No tie thaws an entry or moves a frozen value.
-  claim every i: Size {
-    (old self).frozen_at(i) is none or identical(@frozen_at(i), (old self).frozen_at(i))
-  }
+  claim @keeps_frozen_values(old self)
 
   leader_a = @ties.find(a)
   leader_b = @ties.find(b)
