@@ -1,5 +1,7 @@
 // Assigns offsets to a declaration's parts, and translates between offsets and names.
 
+part proofs/sizes
+
 import ./problem { Entry, Problem }
 
 // graph.UnionFind, which keeps the ties, takes no more. That many values would fill 32 GiB.
@@ -18,9 +20,50 @@ pub type Layout {
   members: List<Member> = [],
   member_numbers: Map<Text, Size> = Map(),
 }
+  claim fill(@members, @size)
+  claim every i, member in @members { @member_numbers.get(member.name) == i }
+  claim every name, i in @member_numbers { i < @members.size and @members[i].name == name }
 
 // A part that has been given its place. `start` counts from the start of the group that it's in.
 type Member { name: Text, shape: List<Int>, start: Count, size: Count, group: Layout? }
+  claim is_valid_name(@name) and every length in @shape { length >= 0 }
+  claim @size == volume(@shape, item_size(@group))
+
+// The members take up the offsets below size, in order, with no gap and no overlap.
+spec fn fill(members: [Member], size: Int) -> Bool {
+  size == end_of(members, members.size) and every i, member in members {
+    member.start == end_of(members, i)
+      and member.start + member.size <= size
+      and every k in 0..i { members[k].start + members[k].size <= member.start }
+  }
+}
+
+// Where the first few members end.
+spec fn end_of(members: [Member], count: Int) -> Int {
+  if 0 < count <= members.size { members[count - 1].start + members[count - 1].size } else { 0 }
+}
+
+// The number of entries in an array.
+spec fn volume(shape: [Int], item_size: Int) -> Int {
+  claim if item_size >= 0 and (every length in shape { length >= 0 }) { result >= 0 }
+
+  if shape.is_empty() { item_size } else { shape[0] * volume(shape[1..], item_size) }
+}
+
+spec fn item_size(group: Layout?) -> Int { group?.size else 1 }
+
+// The layout has just these parts, in this order.
+pub spec fn Layout.is_made_from(self, parts: [Part]) -> Bool {
+  @members.size == parts.size and every i, member in @members {
+    member.name == parts[i].name
+      and member.shape == parts[i].shape
+      and if member.group is some(group) {
+        parts[i].parts is some(inner) and group.is_made_from(inner)
+      } else {
+        parts[i].parts is none
+      }
+  }
+}
 
 // The offsets `start..end`.
 pub data Span { start: Size, end: Size } where start <= end
@@ -34,12 +77,24 @@ type Selection { start: Size, size: Size, shape: [Int], group: read Layout? }
 
 fn Selection.is_entry(self) -> Bool { @shape.is_empty() and @group is none }
 
-pub fn Layout.new(parts: [Part]) -> Layout fails Problem { lay_out(parts, "") }
+spec fn Selection.is_within(self, end: Int) -> Bool {
+  @size == volume(@shape, item_size(@group)) and @start + @size <= end
+}
+
+pub fn Layout.new(parts: [Part]) -> Layout fails Problem {
+  claim if succeeds { result.is_made_from(parts) }
+
+  lay_out(parts, "")
+}
 
 // The prefix is the path to these parts, for a refusal to name them in full.
 fn lay_out(parts: [Part], prefix: Str) -> Layout fails Problem {
+  claim if succeeds { result.is_made_from(parts) }
+
   var layout = Layout {}
-  for part in parts {
+  for _done, part in parts {
+    invariant layout.is_made_from(parts[.._done])
+
     path = prefix + part.name
     if not is_valid_name(part.name) { fail :bad_name(part.name) }
     if layout.member_numbers.has(part.name) { fail :duplicate_name(path) }
@@ -63,9 +118,18 @@ fn is_valid_name(name: Str) -> Bool {
 
 // Returns none if the array is too large.
 fn array_size(shape: [Int], item_size: Count) -> Count? {
+  claim if result is some(size) { size == volume(shape, item_size) }
+
+  proof empty_axis_empties(shape, item_size)
   if shape.has(0) { return 0 }
   var size = item_size
-  for length in shape { size = try Count.of(try size.checked_mul(length)) }
+  for _axis, length in shape {
+    invariant volume(shape[_axis..], size) == volume(shape, item_size)
+
+    proof volume_scales(shape[_axis + 1..], size, length)
+    size = try Count.of(try size.checked_mul(length))
+  }
+
   size
 }
 
@@ -106,7 +170,6 @@ pub fn Layout.offset_of(self, name: Str) -> Size fails Problem {
 
   found = @select(name) else fail :unknown_name(name)
   if not found.is_entry() { fail :not_an_entry(name) }
-  if found.start >= @size { panic("a layout contains its members") }
   found.start
 }
 
@@ -116,7 +179,6 @@ pub fn Layout.span_of(self, name: Str) -> Span fails Problem {
   claim if succeeds { result.end <= @size }
 
   found = @select(name) else fail :unknown_name(name)
-  if found.start + found.size > @size { panic("a layout contains its members") }
   Span { start: found.start, end: found.start + found.size }
 }
 
@@ -135,6 +197,8 @@ fn Layout.find_entry(self, name: Str) -> Size? {
 
 // Whether two names have the same axes, and the same parts if they're groups.
 internal fn Layout.have_same_shape(self, first: Str, second: Str) -> Bool fails Problem {
+  claim if succeeds and result { @span_of(first).size() == @span_of(second).size() }
+
   a = @select(first) else fail :unknown_name(first)
   b = @select(second) else fail :unknown_name(second)
   a.shape == b.shape and a.group == b.group
@@ -143,25 +207,50 @@ internal fn Layout.have_same_shape(self, first: Str, second: Str) -> Bool fails 
 fn Layout.select(self, name: Str) -> Selection? {
   from self
 
+  claim if result is some(found) { found.is_within(@size) }
+
   (step, rest) = name.cut('.')
   (member_name, indexes) = step.cut('[')
   member = @members[try @member_numbers.get(member_name)]
-  var start: Size = member.start, size: Size = member.size, shape = member.shape[..]
-  if indexes is some(list) {
-    for digits in (try list.strip_suffix("]")).split(',') {
-      index = try digits.trim().bytes.parse_digits(10)
-      length = try shape.first()
-      if index >= length { return none }
-      size /= length
-      start += index * size
-      shape = shape[1..]
-    }
+  outer = if indexes is some(list) {
+    try member.index(try list.strip_suffix("]"))
+  } else {
+    member.whole()
   }
 
-  inner_name = rest else return Selection { start, size, shape, group: member.group }
+  inner_name = rest else return outer
 
   // A name such as `bodies.mass` would refer to entries that aren't next to each other.
-  if not shape.is_empty() { return none }
+  if not outer.shape.is_empty() { return none }
   inner = try (try member.group).select(inner_name)
-  Selection { ..inner, start: start + inner.start }
+  Selection { ..inner, start: outer.start + inner.start }
+}
+
+fn Member.whole(self) -> Selection {
+  Selection { start: @start, size: @size, shape: @shape, group: @group }
+}
+
+// Selects the items that have some first indexes, which are separated by commas.
+fn Member.index(self, list: Str) -> Selection? {
+  from self
+
+  claim if result is some(found) {
+    found.is_within(@start + @size) and identical(found.group, @group)
+  }
+
+  var start: Size = @start, size: Size = @size, shape = @shape[..]
+  for digits in list.split(',') {
+    invariant size == volume(shape, item_size(@group)) and start + size <= @start + @size
+    invariant every length in shape { length >= 0 }
+
+    index = try digits.trim().bytes.parse_digits(10)
+    length = try shape.first()
+    if index >= length { return none }
+    proof row_is_inside(index, length, volume(shape[1..], item_size(@group)))
+    size /= length
+    start += index * size
+    shape = shape[1..]
+  }
+
+  Selection { start, size, shape, group: @group }
 }
