@@ -1,6 +1,6 @@
 // Assigns offsets to a declaration's parts, and translates between offsets and names.
 
-part proofs/sizes
+part spelling, proofs/sizes
 
 import ./problem { Entry, Problem }
 
@@ -136,18 +136,43 @@ fn array_size(shape: [Int], item_size: Count) -> Count? {
 // Returns the full name of the entry at an offset, such as `bodies[1].position[2]`.
 pub fn Layout.name_at(self, offset: Int) -> Text? {
   claim (result is not none) == (0 <= offset < @size)
+  claim if result is some(name) { name == @spelled(offset) }
 
   if 0 <= offset < @size { @entry_name(offset) } else { none }
 }
 
 // Returns the name of every entry, in order.
-pub fn Layout.names(self) -> List<Text> { List.filled_by(@size, offset => @entry_name(offset)) }
+pub fn Layout.names(self) -> List<Text> {
+  claim result.size == @size and every offset, name in result { name == @spelled(offset) }
+
+  List.filled_by(@size, offset => @entry_name(offset))
+}
 
 // Like name_at, for an offset that's known to be in range.
 internal fn Layout.entry_name(self, offset: Int) -> Text {
-  member = @members[@members.partition_point(each => each.start + each.size <= offset)]
+  claim if 0 <= offset < @size { result == @spelled(offset) }
+
+  number = @members.partition_point(each => each.start + each.size <= offset)
+  member = @members[number]
+  prove if 0 <= offset < @size { member.covers(offset) and @member_at(offset) == number }
+
   var name = member.name, rest = offset - member.start, stride: Int = member.size
+  spec item = item_size(member.group)
   for axis, length in member.shape {
+    invariant if member.covers(offset) {
+      stride == volume(member.shape[axis..], item)
+        and 0 <= rest < stride
+        and offset_in_item(member.shape[axis..], item, rest)
+          == offset_in_item(member.shape, item, offset - member.start)
+        and name
+            + after(if axis == 0 { '[' } else { ',' }, indexes_at(member.shape[axis..], item, rest))
+          == member.name + after('[', indexes_at(member.shape, item, offset - member.start))
+    }
+
+    proof if length > 0 {
+      row_is_inside(0, length, volume(member.shape[axis + 1..], item))
+    }
+
     stride /= length
     name.push(if axis == 0 { '[' } else { ',' })
     name.add_int(rest / stride)
