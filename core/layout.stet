@@ -1,6 +1,6 @@
 // Assigns offsets to a declaration's parts, and translates between offsets and names.
 
-part spelling, proofs/sizes
+part spelling, reading, proofs/sizes
 
 import ./problem { Entry, Problem }
 
@@ -192,6 +192,7 @@ internal fn Layout.entry(self, offset: Int, value: F64) -> Entry {
 // Returns the offset of one entry.
 pub fn Layout.offset_of(self, name: Str) -> Size fails Problem {
   claim if succeeds { result < @size }
+  claim if @entry_named(name) is some(offset) { succeeds and result == offset } else { fails }
 
   found = @select(name) else fail :unknown_name(name)
   if not found.is_entry() { fail :not_an_entry(name) }
@@ -233,10 +234,16 @@ fn Layout.select(self, name: Str) -> Selection? {
   from self
 
   claim if result is some(found) { found.is_within(@size) }
+  claim if result is some(found) and found.is_entry() {
+    @entry_named(name) == found.start
+  } else {
+    @entry_named(name) is none
+  }
 
   (step, rest) = name.cut('.')
   (member_name, indexes) = step.cut('[')
   member = @members[try @member_numbers.get(member_name)]
+  prove @members.find_where(each => each.name == member_name) == @member_numbers.get(member_name)
   outer = if indexes is some(list) {
     try member.index(try list.strip_suffix("]"))
   } else {
@@ -259,19 +266,30 @@ fn Member.whole(self) -> Selection {
 fn Member.index(self, list: Str) -> Selection? {
   from self
 
+  spec indexes = read_indexes(list.bytes.parts(','))
+  spec item = item_size(@group)
+
+  claim (result is not none) == fit(indexes, @shape)
   claim if result is some(found) {
-    found.is_within(@start + @size) and identical(found.group, @group)
+    found.is_within(@start + @size)
+      and identical(found.group, @group)
+      and found.start == @start + start_of(indexes, @shape, item)
+      and found.shape.size == @shape.size - indexes.size
   }
 
   var start: Size = @start, size: Size = @size, shape = @shape[..]
   for digits in list.split(',') {
-    invariant size == volume(shape, item_size(@group)) and start + size <= @start + @size
+    invariant size == volume(shape, item) and start + size <= @start + @size
     invariant every length in shape { length >= 0 }
+    invariant fit(read_indexes(_rest.remaining()), shape) == fit(indexes, @shape)
+    invariant start + start_of(read_indexes(_rest.remaining()), shape, item)
+      == @start + start_of(indexes, @shape, item)
+    invariant shape.size - _rest.remaining().size == @shape.size - indexes.size
 
     index = try digits.trim().bytes.parse_digits(10)
     length = try shape.first()
     if index >= length { return none }
-    proof row_is_inside(index, length, volume(shape[1..], item_size(@group)))
+    proof row_is_inside(index, length, volume(shape[1..], item))
     size /= length
     start += index * size
     shape = shape[1..]
