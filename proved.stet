@@ -1,7 +1,16 @@
 // Laws that take several calls to state. This file is only here for its proofs, and the package's
 // users can't import it.
 
-import ./flatvec { Declaration, Vector }
+import ./flatvec { Declaration, Layout, Vector }
+
+// Every offset has a name, and that name leads back to it. So no two offsets have the same one.
+pub fn name_and_look_up(layout: Layout, offset: Int) -> Int? {
+  claim if 0 <= offset < layout.size { succeeds and result == offset }
+
+  name = try layout.name_at(offset)
+  proof layout.name_leads_back(offset)
+  layout.offset_of(name)
+}
 
 // Packing and then unpacking loses nothing: a vector that's declared the same way gets every value.
 pub fn pack_then_unpack(source: Vector, edit target: Vector) {

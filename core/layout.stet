@@ -1,6 +1,6 @@
 // Assigns offsets to a declaration's parts, and translates between offsets and names.
 
-part spelling, reading, proofs/sizes
+part spelling, reading, proofs/names, proofs/sizes
 
 import ./problem { Entry, Problem }
 

@@ -1,0 +1,106 @@
+// Lemmas that show that reading a name undoes spelling it.
+
+part of layout
+
+pub proof fn Layout.name_leads_back(self, offset: Int) {
+  require 0 <= offset < @size
+
+  claim @entry_named(@spelled(offset)) == offset
+
+  some_member_covers(@members, @members.size, offset)
+  if @member_at(offset) is some(number) {
+    member = @members[number]
+    item = item_size(member.group)
+    indexes = indexes_at(member.shape, item, offset - member.start)
+    inner = offset_in_item(member.shape, item, offset - member.start)
+    step = spelled_step(member.name, indexes)
+    indexes_lead_back(member.shape, item, offset - member.start)
+    step_reads_back(member.name, indexes)
+    prove @members.find_where(each => each.name == member.name) == number
+    if member.group is some(group) {
+      group.name_leads_back(inner)
+      cut_join(step, '.', group.spelled(inner))
+    } else {
+      cut_join(step, '.', [])
+    }
+  }
+}
+
+proof fn some_member_covers(members: [Member], count: Int, offset: Int) {
+  require every i, member in members { member.start == end_of(members, i) }
+  require 0 <= offset < end_of(members, count)
+  decreases count
+
+  claim any member in members { member.covers(offset) }
+
+  if offset < members[count - 1].start { some_member_covers(members, count - 1, offset) }
+}
+
+proof fn indexes_lead_back(shape: [Int], item_size: Int, offset: Int) {
+  require item_size >= 0, every length in shape { length >= 0 }
+  require 0 <= offset < volume(shape, item_size)
+
+  spec indexes = indexes_at(shape, item_size, offset)
+  spec inner = offset_in_item(shape, item_size, offset)
+
+  claim fit(indexes, shape) and every index in indexes { 0 <= index <= offset }
+  claim 0 <= inner < item_size and start_of(indexes, shape, item_size) + inner == offset
+
+  if not shape.is_empty() {
+    stride = volume(shape[1..], item_size)
+    prove stride > 0
+    prove 0 <= offset / stride < shape[0] and offset / stride <= offset
+    indexes_lead_back(shape[1..], item_size, offset % stride)
+  }
+}
+
+proof fn step_reads_back(name: Str, indexes: [Int]) {
+  require is_valid_name(name), every index in indexes { 0 <= index <= max_entries }
+
+  spec text = spelled_step(name, indexes)
+
+  claim not text.has('.')
+  claim read_step(text) is some(step) and step.name == name and step.indexes == indexes
+
+  prove not name.bytes.has('[') and not name.bytes.has('.')
+  if indexes.is_empty() {
+    cut_join(name, '[', [])
+  } else {
+    list = signed_decimal(indexes[0]) + after(',', indexes[1..])
+    indexes_read_back(indexes)
+    prove text == name + ['['] + (list + [']'])
+    cut_join(name, '[', list + [']'])
+    prove (list + [']'])[..list.size] == list
+  }
+}
+
+proof fn indexes_read_back(indexes: [Int]) {
+  require not indexes.is_empty(), every index in indexes { 0 <= index <= max_entries }
+
+  spec digits = signed_decimal(indexes[0])
+  spec list = digits + after(',', indexes[1..])
+
+  claim not list.has('.') and read_indexes(list.parts(',')) == indexes
+
+  index_reads_back(indexes[0])
+  if indexes.size == 1 {
+    parts_one(digits, ',')
+  } else {
+    rest = signed_decimal(indexes[1]) + after(',', indexes[2..])
+    indexes_read_back(indexes[1..])
+    prove list == digits + [','] + rest
+    parts_join(digits, ',', rest)
+  }
+}
+
+proof fn index_reads_back(index: Int) {
+  require 0 <= index <= max_entries
+
+  spec digits = signed_decimal(index)
+
+  claim not digits.has(',') and not digits.has('.') and digits.trim().parse_digits(10) == index
+
+  number_reads_back(index, 0)
+  prove every digit in digits { '0' <= digit <= '9' }
+  prove digits.trim() == digits
+}
