@@ -194,6 +194,9 @@ pub fn Layout.offset_of(self, name: Str) -> Size fails Problem {
   claim if succeeds { result < @size }
   claim if @entry_named(name) is some(offset) { succeeds and result == offset } else { fails }
 
+  // A name never finds an entry that's called something else.
+  claim if succeeds { @spelled(result) == tidied(name) } by { @found_entry_has_the_name(name) }
+
   found = @select(name) else fail :unknown_name(name)
   if not found.is_entry() { fail :not_an_entry(name) }
   found.start
@@ -212,6 +215,9 @@ pub fn Layout.span_of(self, name: Str) -> Span fails Problem {
 // entry.
 internal fn Layout.offsets_in(self, other: Layout) -> List<Size?> {
   claim result.size == @size
+  claim every offset, found in result { other.matches(found, @spelled(offset)) } by {
+    @names_match(offset, other)
+  }
 
   List.filled_by(@size, offset => other.find_entry(@entry_name(offset)))
 }

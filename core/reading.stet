@@ -16,6 +16,16 @@ pub spec fn Layout.entry_named(self, name: [u8]) -> Int? {
   start + inner
 }
 
+// A name without the spaces and leading zeros that its indexes may have.
+pub spec fn tidied(name: [u8]) -> [u8] {
+  decreases name.size
+
+  (text, rest) = name.cut('.')
+  step = read_step(text) else return name
+  inner_name = rest else return spelled_step(step.name, step.indexes)
+  spelled_step(step.name, step.indexes) + ['.'] + tidied(inner_name)
+}
+
 // What's between two dots of a name, once it's been read.
 spec data Step { name: List<u8>, indexes: List<Int> }
 

@@ -12,6 +12,12 @@ pub spec fn Layout.spelled(self, offset: Int) -> [u8] {
   step + ['.'] + group.spelled(offset_in_item(member.shape, item, offset - member.start))
 }
 
+// `found` is the one offset that has this name, or is none if no offset has it.
+pub spec fn Layout.matches(self, found: Int?, name: [u8]) -> Bool {
+  (if found is some(offset) { 0 <= offset < @size })
+    and every offset in 0..@size { (found == offset) == (@spelled(offset) == name) }
+}
+
 spec fn Layout.member_at(self, offset: Int) -> Int? {
   @members.find_where(member => member.covers(offset))
 }

@@ -1,4 +1,4 @@
-// Lemmas that show that reading a name undoes spelling it.
+// Lemmas that show that reading a name and spelling one undo each other.
 
 part of layout
 
@@ -23,6 +23,47 @@ pub proof fn Layout.name_leads_back(self, offset: Int) {
     } else {
       cut_join(step, '.', [])
     }
+  }
+}
+
+proof fn Layout.found_entry_has_the_name(self, name: [u8]) {
+  decreases name.size
+
+  claim if @entry_named(name) is some(offset) {
+    0 <= offset < @size and @spelled(offset) == tidied(name)
+  }
+
+  (text, rest) = name.cut('.')
+  if @entry_named(name) is some(offset)
+      and read_step(text) is some(step)
+      and @members.find_where(member => member.name == step.name) is some(number) {
+    member = @members[number]
+    item = item_size(member.group)
+    if member.group is some(group) and rest is some(inner_name) {
+      group.found_entry_has_the_name(inner_name)
+    }
+
+    inner = offset - member.start - start_of(step.indexes, member.shape, item)
+    prove 0 <= inner < item
+    offset_leads_back(step.indexes, member.shape, item, inner)
+    prove member.covers(offset) and @member_at(offset) == number
+  }
+}
+
+// A name that one layout gives out finds just the entry that has the same name in another.
+proof fn Layout.names_match(self, offset: Int, other: Layout) {
+  require 0 <= offset < @size
+
+  claim other.matches(other.entry_named(@spelled(offset)), @spelled(offset))
+
+  name = @spelled(offset)
+  @name_leads_back(offset)
+  @found_entry_has_the_name(name)
+  other.found_entry_has_the_name(name)
+  prove every each in 0..other.size {
+    if other.spelled(each) == name { other.entry_named(name) == each }
+  } by {
+    other.name_leads_back(each)
   }
 }
 
@@ -51,6 +92,23 @@ proof fn indexes_lead_back(shape: [Int], item_size: Int, offset: Int) {
     prove stride > 0
     prove 0 <= offset / stride < shape[0] and offset / stride <= offset
     indexes_lead_back(shape[1..], item_size, offset % stride)
+  }
+}
+
+proof fn offset_leads_back(indexes: [Int], shape: [Int], item_size: Int, inner: Int) {
+  require indexes.size == shape.size, fit(indexes, shape), 0 <= inner < item_size
+
+  spec offset = start_of(indexes, shape, item_size) + inner
+
+  claim 0 <= offset < volume(shape, item_size)
+  claim indexes_at(shape, item_size, offset) == indexes
+  claim offset_in_item(shape, item_size, offset) == inner
+
+  if not shape.is_empty() {
+    stride = volume(shape[1..], item_size)
+    offset_leads_back(indexes[1..], shape[1..], item_size, inner)
+    row_is_inside(indexes[0], shape[0], stride)
+    index_splits(indexes[0], start_of(indexes[1..], shape[1..], item_size) + inner, stride)
   }
 }
 
