@@ -15,6 +15,17 @@ pub fn Vector.carry_from(edit self, earlier: Vector) fails Problem {
     if (old self).can_keep_all(earlier, targets) { succeeds }
   }
 
+  claim if succeeds and earlier.layout.offsets_in(@layout) returns targets {
+    @is_carried(old self, earlier, targets)
+  }
+
+  // Going by names alone, nothing is lost, and a refusal is about one of the earlier entries.
+  claim if succeeds {
+    every i in 0..earlier.layout.size { @has_entry(earlier.layout.spelled(i), earlier.value(i)) }
+  } else {
+    fails :would_lose(loss) and earlier.has_entry(loss.entry.name, loss.entry.value)
+  }
+
   before = copy @free
   if @carry_from_lossy(earlier).first() is some(loss) {
     @free = before
@@ -30,6 +41,20 @@ pub fn Vector.carry_from_lossy(edit self, earlier: Vector) -> List<Loss> {
     @is_carried(old self, earlier, targets)
       and result.size
         == range_list(0, targets.size).count(i => not @keeps(targets[i], earlier.value(i)))
+      and @reports(result, earlier, targets)
+  }
+
+  // Going by names alone, each value is kept or reported, and no loss is made up.
+  claim every i in 0..earlier.layout.size {
+    name = earlier.layout.spelled(i)
+    @has_entry(name, earlier.value(i)) or any loss in result {
+      loss.entry.name == name and identical(loss.entry.value, earlier.value(i))
+    }
+  }
+
+  claim every loss in result {
+    earlier.has_entry(loss.entry.name, loss.entry.value)
+      and not @has_entry(loss.entry.name, loss.entry.value)
   }
 
   targets = earlier.layout.offsets_in(@layout)
@@ -64,9 +89,12 @@ fn Vector.losses(self, earlier: Vector, targets: [Size?]) -> List<Loss> {
 
   claim result.size
     == range_list(0, targets.size).count(i => not @keeps(targets[i], earlier.value(i)))
+  claim @reports(result, earlier, targets)
 
   var losses = List<Loss>()
   for offset, target in targets {
+    invariant @reports(losses, earlier, targets[..offset])
+
     value = earlier.value(offset)
     if @cause_of_loss(target, value) is some(cause) {
       losses.push(Loss { entry: earlier.layout.entry(offset, value), cause })
@@ -80,6 +108,25 @@ fn Vector.cause_of_loss(self, target: Size?, value: F64) -> Cause? {
   offset = target else return :removed
   if is_same(@value(offset), value) { return none }
   if @position_at(offset) is none { :frozen } else { :tied }
+}
+
+// Some entry has this name and this value.
+spec fn Vector.has_entry(self, name: [u8], value: F64) -> Bool {
+  any offset in 0..@layout.size { @layout.spelled(offset) == name and @keeps(offset, value) }
+}
+
+// There's a loss for each earlier entry that isn't kept, in their order.
+spec fn Vector.reports(self, losses: [Loss], earlier: Vector, targets: [Size?]) -> Bool {
+  lost = range_list(0, targets.size).filter(i => not @keeps(targets[i], earlier.value(i)))
+  losses.size == lost.size and every k, i in lost {
+    losses[k].entry.name == earlier.layout.spelled(i)
+      and identical(losses[k].entry.value, earlier.value(i))
+      and match losses[k].cause {
+        :removed => targets[i] is none
+        :frozen => targets[i] is some(offset) and @position_at(offset) is none
+        :tied => targets[i] is some(offset) and @position_at(offset) is not none
+      }
+  }
 }
 
 spec fn Vector.keeps(self, target: Size?, value: F64) -> Bool {
