@@ -2,7 +2,7 @@
 
 import ./floats { is_same }
 import ./layout { Layout, Part }
-import ./marks { Marks }
+import ./marks { Marks, Pairs }
 import ./problem { Entry, Problem, check_size }
 
 // A vector's parts, and which of their entries are tied or frozen.
@@ -24,7 +24,11 @@ pub fn Declaration.tie(edit self, first: Str, second: Str) fails Problem {
   claim if fails { @marks.means_the_same(before) }
   claim if @layout.offset_of(first) returns a and @layout.offset_of(second) returns b {
     if before.are_frozen_apart(a, b) {
-      fails :frozen_apart(one, other) and one.name == first and other.name == second
+      fails :frozen_apart(one, other)
+        and one.name == first
+        and other.name == second
+        and identical(some(one.value), before.frozen_at(a))
+        and identical(some(other.value), before.frozen_at(b))
     } else {
       succeeds and @marks.adds_tie(before, a, b)
     }
@@ -43,27 +47,72 @@ pub fn Declaration.tie(edit self, first: Str, second: Str) fails Problem {
 // Ties each entry of an array, a row or a group to its counterpart in another of the same shape. If
 // any of those ties is refused, none is made.
 pub fn Declaration.tie_parts(edit self, first: Str, second: Str) fails Problem {
+  spec before = old @marks
+
   claim identical(@layout, old @layout)
-  claim if fails { @marks.means_the_same(old @marks) }
+  claim if fails { @marks.means_the_same(before) }
+  claim if @layout.have_same_shape(first, second) returns false { fails :different_shapes(_, _) }
+  claim if @layout.have_same_shape(first, second) returns true
+      and @layout.span_of(first) returns a
+      and @layout.span_of(second) returns b {
+    pairs = Pairs { a: a.start, b: b.start, count: a.size() }
+    if before.can_tie(pairs) {
+      succeeds and @marks.adds_ties(before, pairs)
+    } else {
+      fails :frozen_apart(one, other) and any k in 0..pairs.count {
+        before.can_tie(pairs.first(k))
+          and before.clashes_at(pairs, k)
+          and one.name == @layout.spelled(a.start + k)
+          and other.name == @layout.spelled(b.start + k)
+          and identical(some(one.value), before.frozen_after(pairs.first(k), a.start + k))
+          and identical(some(other.value), before.frozen_after(pairs.first(k), b.start + k))
+      }
+    }
+  }
+
+  // However the pairs meet, each ends up tied, no tie is lost and no frozen value moves.
+  claim if succeeds and @layout.span_of(first) returns a and @layout.span_of(second) returns b {
+    every k in 0..a.size() { @marks.are_tied(a.start + k, b.start + k) }
+  }
+
+  claim @marks.keeps_ties(before) and @marks.keeps_frozen_values(before)
 
   // Equal sizes aren't enough, since a 2 by 3 matrix would be tied to the wrong entries of a 3
   // by 2.
   if not @layout.have_same_shape(first, second) { fail :different_shapes(first, second) }
 
+  one = @layout.span_of(first)
+  other = @layout.span_of(second)
+  spec pairs = Pairs { a: one.start, b: other.start, count: one.size() }
+
   // There's nothing to tie here, and both halves of the trial might not fit in 2^32 entries.
-  if @layout.span_of(first) == @layout.span_of(second) { return }
-  a = @layout.span_of(first).offsets()
-  b = @layout.span_of(second).offsets()
+  if one == other {
+    proof before.self_ties_change_nothing(pairs)
+    return
+  }
+
+  a = one.offsets()
+  b = other.offsets()
 
   // One tie can cause a clash in a later one, so they're all tried on a copy first.
   var trial = @marks.excerpt(a + b)
   for i in 0..a.size {
+    invariant trial.previews(before, pairs.first(i), a + b) and before.can_tie(pairs.first(i))
+
+    prove (a + b)[i] == pairs.a + i and (a + b)[a.size + i] == pairs.b + i
     trial.tie(i, a.size + i) catch clash {
+      prove before.clashes_at(pairs, i)
       fail :frozen_apart(@layout.entry(a[i], clash.first), @layout.entry(b[i], clash.second))
     }
+
+    prove not before.clashes_at(pairs, i)
   }
 
   for i in 0..a.size {
+    invariant @marks.adds_ties(before, pairs.first(i))
+    invariant every k in 0..i { @marks.are_tied(a[k], b[k]) }
+    invariant @marks.keeps_ties(before) and @marks.keeps_frozen_values(before)
+
     @marks.tie(a[i], b[i]) catch _ { panic("the trial found no clash") }
   }
 }

@@ -1,5 +1,7 @@
 // Keeps track of which offsets are tied and which are frozen.
 
+part pairs
+
 import graph { UnionFind }
 import ./floats { is_same }
 
@@ -97,6 +99,15 @@ pub spec fn Marks.is_tied_into(self, entry: Int, start: Int, end: Int) -> Bool {
   any other in start..end { @are_tied(entry, other) }
 }
 
+// Entries that were tied still are.
+pub spec fn Marks.keeps_ties(self, before: Marks) -> Bool {
+  every i: Size {
+    every j: Size {
+      if before.are_tied(i, j) { @are_tied(i, j) }
+    }
+  }
+}
+
 // No entry has been thawed, and no frozen value has moved.
 pub spec fn Marks.keeps_frozen_values(self, before: Marks) -> Bool {
   every i: Size {
@@ -121,6 +132,9 @@ pub fn Marks.tie(edit self, a: Size, b: Size) fails Clash {
   claim fails == (old self).are_frozen_apart(a, b)
   claim if succeeds { @adds_tie(old self, a, b) } else { @means_the_same(old self) }
   claim @keeps_frozen_values(old self)
+  claim if fails clash {
+    identical(@frozen_at(a), some(clash.first)) and identical(@frozen_at(b), some(clash.second))
+  }
 
   leader_a = @ties.find(a)
   leader_b = @ties.find(b)
@@ -158,9 +172,31 @@ pub fn Marks.frozen_value(edit self, entry: Size) -> F64? {
 // Returns the marks of just some entries, which are numbered by their places in the list.
 pub fn Marks.excerpt(edit self, entries: [Size]) -> Marks {
   claim @means_the_same(old self)
+  claim every p, entry in entries { identical(result.frozen_at(p), @frozen_at(entry)) }
+  claim every p, one in entries {
+    every q, other in entries { result.are_tied(p, q) == @are_tied(one, other) }
+  }
 
+  spec before = self
   var excerpt = Marks.new(), first_places = Map<Size, Size>()
   for place, entry in entries {
+    invariant @means_the_same(before)
+    invariant every leader, first in first_places {
+      first < place and before.leader(entries[first]) == leader
+    }
+
+    invariant every p in 0..place {
+      first_places.get(before.leader(entries[p])) is some(first) and excerpt.leader(p) == first
+    }
+
+    invariant every p in 0..place {
+      identical(excerpt.frozen_at(p), before.frozen_at(entries[p]))
+    }
+
+    invariant every p: Size {
+      p < place or (excerpt.leader(p) == p and not excerpt.frozen.has(p))
+    }
+
     leader = @ties.find(entry)
     first = first_places.get_or_insert(leader, place)
     _ = excerpt.ties.union(first, place)

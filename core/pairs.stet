@@ -1,0 +1,76 @@
+// Says what it means to tie two runs of entries pair by pair. It's only here for claims.
+
+part of marks
+
+// The ties of `a + k` to `b + k`, for each k below count, in that order.
+pub spec data Pairs { a: Int, b: Int, count: Int }
+
+pub spec fn Pairs.first(self, count: Int) -> Pairs { Pairs { a: @a, b: @b, count } }
+
+// A number that two entries share just if they'd be tied once the pairs were.
+pub spec fn Marks.chain_after(self, pairs: Pairs, entry: Int) -> Int {
+  decreases pairs.count
+
+  if pairs.count <= 0 { return @leader(entry) }
+  last = pairs.count - 1
+  earlier = pairs.first(last)
+  own = @chain_after(earlier, entry)
+  if own == @chain_after(earlier, pairs.b + last) {
+    @chain_after(earlier, pairs.a + last)
+  } else {
+    own
+  }
+}
+
+// The value at which an entry would be frozen once the pairs were tied.
+pub spec fn Marks.frozen_after(self, pairs: Pairs, entry: Int) -> F64? {
+  decreases pairs.count
+
+  if pairs.count <= 0 { return @frozen_at(entry) }
+  last = pairs.count - 1
+  earlier = pairs.first(last)
+  own = @chain_after(earlier, entry)
+  if own == @chain_after(earlier, pairs.a + last) or own == @chain_after(earlier, pairs.b + last) {
+    @frozen_after(earlier, pairs.a + last) else @frozen_after(earlier, pairs.b + last)
+  } else {
+    @frozen_after(earlier, entry)
+  }
+}
+
+// Once the pairs before it were tied, pair k would be frozen at different values.
+pub spec fn Marks.clashes_at(self, pairs: Pairs, k: Int) -> Bool {
+  @frozen_after(pairs.first(k), pairs.a + k) is some(x)
+    and @frozen_after(pairs.first(k), pairs.b + k) is some(y)
+    and not identical(x, y)
+}
+
+pub spec fn Marks.can_tie(self, pairs: Pairs) -> Bool {
+  every k in 0..pairs.count { not @clashes_at(pairs, k) }
+}
+
+// The pairs have been tied, and nothing else has changed.
+pub spec fn Marks.adds_ties(self, before: Marks, pairs: Pairs) -> Bool {
+  (every i: Size {
+    every j: Size {
+      @are_tied(i, j) == (before.chain_after(pairs, i) == before.chain_after(pairs, j))
+    }
+  }) and every i: Size { identical(@frozen_at(i), before.frozen_after(pairs, i)) }
+}
+
+// This is an excerpt of how the marks would be once the pairs were tied.
+pub spec fn Marks.previews(self, marks: Marks, pairs: Pairs, entries: [Size]) -> Bool {
+  (every p, one in entries {
+    every q, other in entries {
+      @are_tied(p, q) == (marks.chain_after(pairs, one) == marks.chain_after(pairs, other))
+    }
+  }) and every p, entry in entries { identical(@frozen_at(p), marks.frozen_after(pairs, entry)) }
+}
+
+pub proof fn Marks.self_ties_change_nothing(self, pairs: Pairs) {
+  require pairs.a == pairs.b, 0 <= pairs.a, pairs.a + pairs.count <= 1 << 56
+  decreases pairs.count
+
+  claim @adds_ties(self, pairs) and @can_tie(pairs)
+
+  if pairs.count > 0 { @self_ties_change_nothing(pairs.first(pairs.count - 1)) }
+}
