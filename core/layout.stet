@@ -1,6 +1,6 @@
 // Assigns offsets to a declaration's parts, and translates between offsets and names.
 
-part spelling, reading, proofs/names, proofs/sizes
+part spelling, reading, proofs/names, proofs/parts, proofs/sizes
 
 import ./problem { Entry, Problem }
 
@@ -206,6 +206,20 @@ pub fn Layout.offset_of(self, name: Str) -> Size fails Problem {
 // array that has some first indexes, as `coupling[1]` is a row of a matrix.
 pub fn Layout.span_of(self, name: Str) -> Span fails Problem {
   claim if succeeds { result.end <= @size }
+  claim if @part_named(name) is some(place) {
+    succeeds and result.start == place.start and result.end == place.end()
+  } else {
+    fails :unknown_name(_)
+  }
+
+  // It has every entry whose name starts that way, and no other.
+  claim if succeeds {
+    every offset in 0..@size {
+      (result.start <= offset < result.end) == is_under(@spelled(offset), name)
+    }
+  } by {
+    @part_has_its_entries(name, offset)
+  }
 
   found = @select(name) else fail :unknown_name(name)
   Span { start: found.start, end: found.start + found.size }
@@ -240,10 +254,13 @@ fn Layout.select(self, name: Str) -> Selection? {
   from self
 
   claim if result is some(found) { found.is_within(@size) }
-  claim if result is some(found) and found.is_entry() {
-    @entry_named(name) == found.start
+  claim if result is some(found) {
+    @part_named(name) is some(place)
+      and place.start == found.start
+      and place.shape == found.shape
+      and identical(place.group, found.group)
   } else {
-    @entry_named(name) is none
+    @part_named(name) is none
   }
 
   (step, rest) = name.cut('.')
@@ -280,7 +297,8 @@ fn Member.index(self, list: Str) -> Selection? {
     found.is_within(@start + @size)
       and identical(found.group, @group)
       and found.start == @start + start_of(indexes, @shape, item)
-      and found.shape.size == @shape.size - indexes.size
+      and indexes.size <= @shape.size
+      and found.shape == @shape[indexes.size..]
   }
 
   var start: Size = @start, size: Size = @size, shape = @shape[..]
@@ -291,6 +309,7 @@ fn Member.index(self, list: Str) -> Selection? {
     invariant start + start_of(read_indexes(_rest.remaining()), shape, item)
       == @start + start_of(indexes, @shape, item)
     invariant shape.size - _rest.remaining().size == @shape.size - indexes.size
+    invariant shape.size <= @shape.size and shape == @shape[@shape.size - shape.size..]
 
     index = try digits.trim().bytes.parse_digits(10)
     length = try shape.first()

@@ -1,23 +1,49 @@
-// Says which entry a name refers to. It's only here for claims.
+// Says which entries a name refers to. It's only here for claims.
 
 part of layout
 
-// The offset of the entry that a name refers to, if it refers to one.
-pub spec fn Layout.entry_named(self, name: [u8]) -> Int? {
+// What a name refers to. The shape has the axes for which the name gave no index.
+spec data Place { start: Int, shape: List<Int>, group: Layout? }
+
+spec fn Place.end(self) -> Int { @start + volume(@shape, item_size(@group)) }
+
+spec fn Layout.part_named(self, name: [u8]) -> Place? {
   (text, rest) = name.cut('.')
   step = read_step(text) else return none
   number = @members.find_where(member => member.name == step.name) else return none
   member = @members[number]
-  if step.indexes.size != member.shape.size or not fit(step.indexes, member.shape) { return none }
+  if step.indexes.size > member.shape.size or not fit(step.indexes, member.shape) { return none }
   start = member.start + start_of(step.indexes, member.shape, item_size(member.group))
-  group = member.group else return if rest is none { start } else { none }
-  inner_name = rest else return none
-  inner = group.entry_named(inner_name) else return none
-  start + inner
+  shape = member.shape[step.indexes.size..]
+  inner_name = rest else return Place { start, shape, group: member.group }
+  if not shape.is_empty() { return none }
+  group = member.group else return none
+  inner = group.part_named(inner_name) else return none
+  Place { start: start + inner.start, shape: inner.shape, group: inner.group }
+}
+
+// The offset of the entry that a name refers to, if it refers to one.
+spec fn Layout.entry_named(self, name: [u8]) -> Int? {
+  place = @part_named(name) else return none
+  if place.shape.is_empty() and place.group is none { place.start } else { none }
+}
+
+// An entry's name starts with a part's, as `peaks[1].m[0,2]` does with `peaks` or `peaks[1].m[0]`.
+spec fn is_under(entry_name: [u8], part_name: [u8]) -> Bool {
+  decreases part_name.size
+
+  (entry_text, entry_rest) = entry_name.cut('.')
+  (part_text, part_rest) = part_name.cut('.')
+  entry = read_step(entry_text) else return false
+  part = read_step(part_text) else return false
+  if part.name != entry.name { return false }
+  inner_part = part_rest else return part.indexes.is_prefix_of(entry.indexes)
+  inner_entry = entry_rest else return false
+  part.indexes == entry.indexes and is_under(inner_entry, inner_part)
 }
 
 // A name without the spaces and leading zeros that its indexes may have.
-pub spec fn tidied(name: [u8]) -> [u8] {
+spec fn tidied(name: [u8]) -> [u8] {
   decreases name.size
 
   (text, rest) = name.cut('.')

@@ -1,0 +1,102 @@
+// Lemmas about the entries that a part's name covers.
+
+part of layout
+
+proof fn Layout.part_has_its_entries(self, name: [u8], offset: Int) {
+  require 0 <= offset < @size
+  decreases name.size
+
+  claim if @part_named(name) is some(place) {
+    (place.start <= offset < place.end()) == is_under(@spelled(offset), name)
+  }
+
+  some_member_covers(@members, @members.size, offset)
+  (text, rest) = name.cut('.')
+  if @part_named(name) is some(place)
+      and read_step(text) is some(step)
+      and @members.find_where(member => member.name == step.name) is some(named)
+      and @member_at(offset) is some(number) {
+    member = @members[number]
+    item = item_size(member.group)
+    indexes = indexes_at(member.shape, item, offset - member.start)
+    inner = offset_in_item(member.shape, item, offset - member.start)
+    own = spelled_step(member.name, indexes)
+    indexes_lead_back(member.shape, item, offset - member.start)
+    step_reads_back(member.name, indexes)
+    cut_join(own, '.', if member.group is some(group) { group.spelled(inner) } else { [] })
+    prove @spelled(offset).cut('.').0 == own
+
+    @part_is_inside(name)
+    if named != number {
+      prove not is_under(@spelled(offset), name)
+      prove not place.start <= offset < place.end()
+    } else {
+      rows_have_their_items(step.indexes, member.shape, item, offset - member.start)
+      if member.group is some(group) and rest is some(inner_name) {
+        group.part_is_inside(inner_name)
+        group.part_has_its_entries(inner_name, inner)
+        prove step.indexes.is_prefix_of(indexes) == (step.indexes == indexes)
+      }
+    }
+  }
+}
+
+proof fn Layout.part_is_inside(self, name: [u8]) {
+  decreases name.size
+
+  claim if @part_named(name) is some(place) {
+    0 <= place.start
+      and place.end() <= @size
+      and read_step(name.cut('.').0) is some(step)
+      and @members.find_where(member => member.name == step.name) is some(number)
+      and @members[number].start <= place.start
+      and place.end() <= @members[number].start + @members[number].size
+  }
+
+  (text, rest) = name.cut('.')
+  if @part_named(name) is not none
+      and read_step(text) is some(step)
+      and @members.find_where(member => member.name == step.name) is some(number) {
+    member = @members[number]
+    rows_are_inside(step.indexes, member.shape, item_size(member.group))
+    if member.group is some(group) and rest is some(inner_name) { group.part_is_inside(inner_name) }
+  }
+}
+
+proof fn rows_are_inside(indexes: [Int], shape: [Int], item_size: Int) {
+  require item_size >= 0, every length in shape { length >= 0 }
+  require indexes.size <= shape.size, fit(indexes, shape)
+
+  spec start = start_of(indexes, shape, item_size)
+
+  claim 0 <= start and start + volume(shape[indexes.size..], item_size) <= volume(shape, item_size)
+
+  if not indexes.is_empty() {
+    rows_are_inside(indexes[1..], shape[1..], item_size)
+    row_is_inside(indexes[0], shape[0], volume(shape[1..], item_size))
+    prove shape[1..][indexes.size - 1..] == shape[indexes.size..]
+  }
+}
+
+proof fn rows_have_their_items(indexes: [Int], shape: [Int], item_size: Int, offset: Int) {
+  require item_size >= 0, every length in shape { length >= 0 }
+  require indexes.size <= shape.size, fit(indexes, shape), 0 <= offset < volume(shape, item_size)
+
+  spec start = start_of(indexes, shape, item_size)
+
+  claim (start <= offset < start + volume(shape[indexes.size..], item_size))
+    == indexes.is_prefix_of(indexes_at(shape, item_size, offset))
+
+  if not indexes.is_empty() {
+    stride = volume(shape[1..], item_size)
+    prove stride > 0
+    rows_are_inside(indexes[1..], shape[1..], item_size)
+    rows_have_their_items(indexes[1..], shape[1..], item_size, offset % stride)
+    prove shape[1..][indexes.size - 1..] == shape[indexes.size..]
+    prove (indexes[0] * stride <= offset < indexes[0] * stride + stride)
+      == (offset / stride == indexes[0])
+    prove indexes.is_prefix_of(indexes_at(shape, item_size, offset))
+      == (offset / stride == indexes[0]
+        and indexes[1..].is_prefix_of(indexes_at(shape[1..], item_size, offset % stride)))
+  }
+}
