@@ -243,11 +243,48 @@ fn Layout.find_entry(self, name: Str) -> Size? {
 
 // Whether two names have the same axes, and the same parts if they're groups.
 internal fn Layout.have_same_shape(self, first: Str, second: Str) -> Bool fails Problem {
+  claim if @part_named(first) is some(a) and @part_named(second) is some(b) {
+    succeeds and result == (a.shape == b.shape and are_alike(a.group, b.group))
+  } else {
+    fails :unknown_name(_)
+  }
+
   claim if succeeds and result { @span_of(first).size() == @span_of(second).size() }
 
   a = @select(first) else fail :unknown_name(first)
   b = @select(second) else fail :unknown_name(second)
-  a.shape == b.shape and a.group == b.group
+  proof alike_means_one_size(a.group, b.group)
+  if a.shape != b.shape { return false }
+  group = a.group else return b.group is none
+  b.group is some(other) and group.has_parts_of(other)
+}
+
+fn Layout.has_parts_of(self, other: Layout) -> Bool {
+  claim result == are_alike(self, other)
+
+  if @members.size != other.members.size { return false }
+  for i, one in @members {
+    twin = other.members[i]
+    if one.name != twin.name or one.shape != twin.shape { return false }
+    if one.group is some(group) and twin.group is some(twin_group) {
+      if not group.has_parts_of(twin_group) { return false }
+    } else if one.group is not none or twin.group is not none {
+      return false
+    }
+  }
+
+  true
+}
+
+// Neither is a group, or both have parts of the same names and shapes, in order and at every depth.
+spec fn are_alike(first: Layout?, second: Layout?) -> Bool {
+  a = first else return second is none
+  b = second else return false
+  a.members.size == b.members.size and every i, member in a.members {
+    member.name == b.members[i].name
+      and member.shape == b.members[i].shape
+      and are_alike(member.group, b.members[i].group)
+  }
 }
 
 fn Layout.select(self, name: Str) -> Selection? {

@@ -100,3 +100,28 @@ proof fn rows_have_their_items(indexes: [Int], shape: [Int], item_size: Int, off
         and indexes[1..].is_prefix_of(indexes_at(shape[1..], item_size, offset % stride)))
   }
 }
+
+proof fn alike_means_one_size(first: Layout?, second: Layout?) {
+  claim if are_alike(first, second) { item_size(first) == item_size(second) }
+
+  if are_alike(first, second) and first is some(a) and second is some(b) {
+    prove every i, member in a.members { member.size == b.members[i].size } by {
+      alike_means_one_size(member.group, b.members[i].group)
+    }
+
+    same_sizes_same_ends(a.members, b.members, a.members.size)
+  }
+}
+
+proof fn same_sizes_same_ends(a: [Member], b: [Member], count: Int) {
+  require a.size == b.size, 0 <= count <= a.size
+  require every i in 0..a.size {
+    a[i].size == b[i].size and a[i].start == end_of(a, i) and b[i].start == end_of(b, i)
+  }
+
+  decreases count
+
+  claim every i in 0..=count { end_of(a, i) == end_of(b, i) }
+
+  if count > 0 { same_sizes_same_ends(a, b, count - 1) }
+}
