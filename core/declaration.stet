@@ -111,7 +111,6 @@ pub fn Declaration.tie_parts(edit self, first: Str, second: Str) fails Problem {
   for i in 0..a.size {
     invariant @marks.adds_ties(before, pairs.first(i))
     invariant every k in 0..i { @marks.are_tied(a[k], b[k]) }
-    invariant @marks.keeps_ties(before) and @marks.keeps_frozen_values(before)
 
     @marks.tie(a[i], b[i]) catch _ { panic("the trial found no clash") }
   }
@@ -203,9 +202,5 @@ pub fn Declaration.thaw(edit self, name: Str) fails Problem {
   }
 
   span = @layout.span_of(name)
-  for offset in span.start..span.end {
-    invariant @marks.thaws_all(before, span.start, offset)
-
-    @marks.thaw(offset)
-  }
+  for offset in span.start..span.end { @marks.thaw(offset) }
 }

@@ -13,16 +13,10 @@ pub proof fn Layout.name_leads_back(self, offset: Int) {
     item = item_size(member.group)
     indexes = indexes_at(member.shape, item, offset - member.start)
     inner = offset_in_item(member.shape, item, offset - member.start)
-    step = spelled_step(member.name, indexes)
     indexes_lead_back(member.shape, item, offset - member.start)
     step_reads_back(member.name, indexes)
     prove @members.find_where(each => each.name == member.name) == number
-    if member.group is some(group) {
-      group.name_leads_back(inner)
-      cut_join(step, '.', group.spelled(inner))
-    } else {
-      cut_join(step, '.', [])
-    }
+    if member.group is some(group) { group.name_leads_back(inner) }
   }
 }
 
@@ -44,9 +38,7 @@ proof fn Layout.found_entry_has_the_name(self, name: [u8]) {
     }
 
     inner = offset - member.start - start_of(step.indexes, member.shape, item)
-    prove 0 <= inner < item
     offset_leads_back(step.indexes, member.shape, item, inner)
-    prove member.covers(offset) and @member_at(offset) == number
   }
 }
 
@@ -57,9 +49,15 @@ proof fn Layout.names_match(self, offset: Int, other: Layout) {
   claim other.matches(other.entry_named(@spelled(offset)), @spelled(offset))
 
   name = @spelled(offset)
+
+  // The name leads back to its own entry, so it's tidy already.
   @name_leads_back(offset)
   @found_entry_has_the_name(name)
+
+  // So what it finds in the other layout has that very name.
   other.found_entry_has_the_name(name)
+
+  // And any entry there that has the name is the one that's found.
   prove every each in 0..other.size {
     if other.spelled(each) == name { other.entry_named(name) == each }
   } by {
@@ -89,8 +87,6 @@ proof fn indexes_lead_back(shape: [Int], item_size: Int, offset: Int) {
 
   if not shape.is_empty() {
     stride = volume(shape[1..], item_size)
-    prove stride > 0
-    prove 0 <= offset / stride < shape[0] and offset / stride <= offset
     indexes_lead_back(shape[1..], item_size, offset % stride)
   }
 }
@@ -105,10 +101,7 @@ proof fn offset_leads_back(indexes: [Int], shape: [Int], item_size: Int, inner: 
   claim offset_in_item(shape, item_size, offset) == inner
 
   if not shape.is_empty() {
-    stride = volume(shape[1..], item_size)
     offset_leads_back(indexes[1..], shape[1..], item_size, inner)
-    row_is_inside(indexes[0], shape[0], stride)
-    index_splits(indexes[0], start_of(indexes[1..], shape[1..], item_size) + inner, stride)
   }
 }
 
@@ -120,15 +113,10 @@ proof fn step_reads_back(name: Str, indexes: [Int]) {
   claim not text.has('.')
   claim read_step(text) is some(step) and step.name == name and step.indexes == indexes
 
-  prove not name.bytes.has('[') and not name.bytes.has('.')
-  if indexes.is_empty() {
-    cut_join(name, '[', [])
-  } else {
+  if not indexes.is_empty() {
     list = signed_decimal(indexes[0]) + after(',', indexes[1..])
     indexes_read_back(indexes)
     prove text == name + ['['] + (list + [']'])
-    cut_join(name, '[', list + [']'])
-    prove (list + [']'])[..list.size] == list
   }
 }
 
@@ -141,14 +129,7 @@ proof fn indexes_read_back(indexes: [Int]) {
   claim not list.has('.') and read_indexes(list.parts(',')) == indexes
 
   index_reads_back(indexes[0])
-  if indexes.size == 1 {
-    parts_one(digits, ',')
-  } else {
-    rest = signed_decimal(indexes[1]) + after(',', indexes[2..])
-    indexes_read_back(indexes[1..])
-    prove list == digits + [','] + rest
-    parts_join(digits, ',', rest)
-  }
+  if indexes.size > 1 { indexes_read_back(indexes[1..]) }
 }
 
 proof fn index_reads_back(index: Int) {
@@ -159,6 +140,4 @@ proof fn index_reads_back(index: Int) {
   claim not digits.has(',') and not digits.has('.') and digits.trim().parse_digits(10) == index
 
   number_reads_back(index, 0)
-  prove every digit in digits { '0' <= digit <= '9' }
-  prove digits.trim() == digits
 }

@@ -20,22 +20,15 @@ proof fn Layout.part_has_its_entries(self, name: [u8], offset: Int) {
     item = item_size(member.group)
     indexes = indexes_at(member.shape, item, offset - member.start)
     inner = offset_in_item(member.shape, item, offset - member.start)
-    own = spelled_step(member.name, indexes)
     indexes_lead_back(member.shape, item, offset - member.start)
     step_reads_back(member.name, indexes)
-    cut_join(own, '.', if member.group is some(group) { group.spelled(inner) } else { [] })
-    prove @spelled(offset).cut('.').0 == own
 
     @part_is_inside(name)
-    if named != number {
-      prove not is_under(@spelled(offset), name)
-      prove not place.start <= offset < place.end()
-    } else {
+    if named == number {
       rows_have_their_items(step.indexes, member.shape, item, offset - member.start)
       if member.group is some(group) and rest is some(inner_name) {
         group.part_is_inside(inner_name)
         group.part_has_its_entries(inner_name, inner)
-        prove step.indexes.is_prefix_of(indexes) == (step.indexes == indexes)
       }
     }
   }
@@ -71,11 +64,7 @@ proof fn rows_are_inside(indexes: [Int], shape: [Int], item_size: Int) {
 
   claim 0 <= start and start + volume(shape[indexes.size..], item_size) <= volume(shape, item_size)
 
-  if not indexes.is_empty() {
-    rows_are_inside(indexes[1..], shape[1..], item_size)
-    row_is_inside(indexes[0], shape[0], volume(shape[1..], item_size))
-    prove shape[1..][indexes.size - 1..] == shape[indexes.size..]
-  }
+  if not indexes.is_empty() { rows_are_inside(indexes[1..], shape[1..], item_size) }
 }
 
 proof fn rows_have_their_items(indexes: [Int], shape: [Int], item_size: Int, offset: Int) {
@@ -89,15 +78,8 @@ proof fn rows_have_their_items(indexes: [Int], shape: [Int], item_size: Int, off
 
   if not indexes.is_empty() {
     stride = volume(shape[1..], item_size)
-    prove stride > 0
     rows_are_inside(indexes[1..], shape[1..], item_size)
     rows_have_their_items(indexes[1..], shape[1..], item_size, offset % stride)
-    prove shape[1..][indexes.size - 1..] == shape[indexes.size..]
-    prove (indexes[0] * stride <= offset < indexes[0] * stride + stride)
-      == (offset / stride == indexes[0])
-    prove indexes.is_prefix_of(indexes_at(shape, item_size, offset))
-      == (offset / stride == indexes[0]
-        and indexes[1..].is_prefix_of(indexes_at(shape[1..], item_size, offset % stride)))
   }
 }
 
