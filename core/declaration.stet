@@ -10,7 +10,9 @@ pub type Declaration { pub readonly layout: Layout, internal readonly marks: Mar
 
 // Declares the parts, with nothing tied or frozen.
 pub fn Declaration.new(parts: [Part]) -> Declaration fails Problem {
-  claim if succeeds { result.marks.is_blank() }
+  claim if succeeds {
+    result.layout.is_made_from(parts) and result.marks.is_blank()
+  }
 
   Declaration { layout: Layout.new(parts), marks: Marks.new() }
 }
@@ -112,6 +114,8 @@ pub fn Declaration.tie_parts(edit self, first: Str, second: Str) fails Problem {
     invariant @marks.adds_ties(before, pairs.first(i))
     invariant every k in 0..i { @marks.are_tied(a[k], b[k]) }
 
+    // The trial is exact, so the panic below can't be reached.
+    prove not @marks.are_frozen_apart(a[i], b[i])
     @marks.tie(a[i], b[i]) catch _ { panic("the trial found no clash") }
   }
 }

@@ -92,17 +92,34 @@ pub fn Vector.position_at(self, offset: Int) -> Size? {
 
 // Returns an entry's position in the free vector, or none if it's frozen.
 pub fn Vector.position_of(self, name: Str) -> Size? fails Problem {
+  claim if @layout.offset_of(name) returns offset { succeeds and result == @position_at(offset) }
+
   @position_at(@layout.offset_of(name))
 }
 
 // Returns the name of the entry at a free position. Of tied entries, that's the first.
 pub fn Vector.free_name_at(self, position: Int) -> Text? {
+  claim (result is not none) == (0 <= position < @free_size())
+  claim if result is some(name) { @is_first_name_at(position, name) }
+
   @layout.name_at(try @packing.leaders.get(position))
 }
 
 // Returns a name for each free position, in order.
 pub fn Vector.free_names(self) -> List<Text> {
+  claim result.size == @free_size()
+  claim every position, name in result { @is_first_name_at(position, name) }
+
   @packing.leaders.map(offset => @layout.entry_name(offset))
+}
+
+// The name is that of the first entry that has the position.
+spec fn Vector.is_first_name_at(self, position: Int, name: [u8]) -> Bool {
+  any offset in 0..@layout.size {
+    @layout.spelled(offset) == name
+      and @position_at(offset) == position
+      and every earlier in 0..offset { @position_at(earlier) != position }
+  }
 }
 
 // Returns the whole flat vector, with its frozen and tied entries.
