@@ -60,5 +60,7 @@ test "only an entry that was declared can be marked" {
   expect declared.tie("a", "c") fails :unknown_name("c")
   expect declared.tie("x", "a") fails :not_an_entry("x")
   expect declared.freeze("x[3]", 0.0) fails :unknown_name("x[3]")
+  expect declared.freeze("x", 0.0) fails :not_an_entry("x")
+  expect declared.freeze_part("c", []) fails :unknown_name("c")
   expect declared.thaw("c") fails :unknown_name("c")
 }

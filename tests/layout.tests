@@ -62,7 +62,7 @@ test "a layout holds up to 2^32 entries" {
 test "a name covers an entry, a row, an array or a group" {
   layout = orbit()
   expect layout.offset_of("bodies[1].position[0]") == 12
-  expect layout.offset_of("coupling[1, 2]") == 7
+  expect layout.offset_of("coupling[1, 2]") == 7 and layout.offset_of("coupling[01,2]") == 7
   expect layout.span_of("rates.drag") == Span { start: 0, end: 1 }
   expect layout.span_of("coupling[1]") == Span { start: 5, end: 8 }
   expect layout.span_of("coupling") == Span { start: 2, end: 8 }

@@ -101,6 +101,16 @@ test "a part needs a value for each of its entries" {
   expect vector.set_values(vector.pack()) fails :wrong_size(8, 5)
 }
 
+test "only what was declared can be read or set" {
+  var vector = Vector.new(sample())
+  expect vector.get("q") fails :unknown_name("q")
+  expect vector.get_part("q") fails :unknown_name("q")
+  expect vector.position_of("q") fails :unknown_name("q")
+  expect vector.set("q", 1.0) fails :unknown_name("q")
+  expect vector.set("rates", 1.0) fails :not_an_entry("rates")
+  expect vector.set_part("q", []) fails :unknown_name("q")
+}
+
 test "a gradient is summed over ties, and left out for frozen entries" {
   vector = Vector.new(sample())
   gradient = [1.0, 2.0, 4.0, 8.0, 16.0, 32.0, 64.0, 128.0]
