@@ -14,7 +14,7 @@
 7. A call that's refused changes nothing.
 
 ## Other rules
-- A part's name can't be empty, have `.`, `[` or `]` in it, or be used twice in one group. Names are compared exactly, but an index may have spaces around it.
+- A part's name can't be empty, have `.`, `[` or `]` in it, or be used twice in one group. Names are compared exactly, but an index may have leading zeros, and spaces around it.
 - An axis may have size 0, and a group may be empty.
 - An array or a group isn't an entry, even if it holds just one. So a scalar's value isn't carried into a series that takes its name.
 - Free positions are in the order of their first entries, whatever order the ties were made in.
@@ -24,3 +24,4 @@
 - A refused `tie_parts` names the first pair that would clash, counting the ties that the pairs before it would have made.
 - A renamed part counts as one removed and one added. Its values can be moved with `get_part` and `set_part`.
 - In a carry, a new entry keeps the value that it has, unless it's tied to one that's carried. In a lossy carry, a frozen value wins, and newly tied entries take the value that came first in the earlier vector.
+- Losses are listed in the order of the earlier vector, and a refused carry names the first.

@@ -85,17 +85,36 @@ A vector holds up to 2^32 entries. With 3 million, bench/main.stet packs and unp
 
 ## What's proved
 
-The proofs are about calls that return, and take a name to mean whatever offsets the layout finds for it.
+The proofs are about calls that return, so they don't rule out running out of memory, or out of stack in very deep groups. They take the standard library's claims as given, including its union-find's.
 
+**Names**
+- A layout has just the parts that were declared, in order, with no gap or overlap, at any depth.
+- Every offset has one name, and that name leads back to it. A name that `offset_of` accepts is the name of the entry that it finds, apart from spaces and leading zeros in an index.
+- A part's name covers just the entries whose names start that way.
+
+**Ties and freezes**
+- `tie` joins the chains of its two entries and no others, and freezes both if either was frozen. Two entries are refused just when they're frozen at different values, and the refusal gives each name with its own value.
+- `tie_parts` does the same for every pair in turn. Two parts are refused just when a pair would clash, or their shapes differ at any depth. A refusal for a clash gives the first such pair's names and values.
+- `freeze` and `freeze_part` freeze the whole chain of each of their entries, and nothing else. They're refused just when a frozen value would change, tied entries would differ, or the number of values is wrong. Neither they nor a tie ever moves a frozen value, even from 0 to -0.
+- `thaw` frees the whole chain of each of its entries and nothing else, and keeps the ties.
+
+**Vectors**
 - Unpacking and then packing returns the same free vector, and only one of the wrong size is refused. Packing and then unpacking restores every entry.
-- `tie` joins the chains of its two entries and no others, and freezes both if either was frozen. It's refused, with both names, just when they're frozen at different values. `freeze` freezes an entry's whole chain and nothing else.
-- Frozen entries have no position. Other entries share one just when they're tied, and every position belongs to some entry.
+- Frozen entries have no position. Other entries share one just when they're tied. Every position belongs to some entry, and goes by the name of its first.
 - Unpacking, setting and carrying never change a frozen value. What's set reads back, and only those entries and their ties change.
-- A refused tie, freeze, set, unpack or carry changes nothing.
-- Once names are matched, a carry gives each free position the first earlier value that belongs to it, leaves the others alone, and reports as many losses as there are. `carry_from` is never refused when every value can be kept. That it loses nothing is checked on every call.
+- A refused tie, freeze, thaw, set, unpack or carry changes nothing.
+
+**Carries**
+- Two entries are matched just when they have the same name. A carry gives each free position the first earlier value that belongs to it, and leaves the others alone.
+- `carry_from_lossy` returns a `Loss` for each value that isn't kept and for no other, in order, with its name, value and cause.
+- `carry_from` is never refused when every value can be kept. That it loses nothing is checked on every call.
 
 ## What's only tested
 
-- Assigning offsets, naming them, finding them by name, and matching names between two declarations. These are compared with a plain listing of generated declarations. That a name's offsets are inside the vector is checked on every call.
-- What `tie_parts`, `freeze_part` and `thaw` do and when they refuse, and the names of the free positions. These are compared with a plain model.
-- `pack_gradient`, the wording of refusals, and what each `Loss` says.
+- Which declarations are accepted, and why the others are refused. The proofs start from one that was accepted.
+- That `scalar`, `matrix` and the like make the parts in the table above, and that the spelling which the proofs use is the table's. Names are compared with a plain listing of generated, nested declarations.
+- That a tie, freeze, thaw, get or set is refused if its name finds nothing, or finds a part where it needs an entry. Above, those calls are taken to have names that they accept.
+- Which entries a refused freeze or set names, and that a refused carry names its first loss.
+- `pack_gradient`, and the wording of refusals and losses.
+
+Generated runs of ties, freezes and thaws are also compared with a plain model, and carries with ones made by hand. Both use 0, -0 and NaN.
