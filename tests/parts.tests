@@ -169,3 +169,15 @@ test "a refused tie of parts gives each name its own frozen value" {
   declared.tie_parts("y", "x") catch problem { message = "{problem}" }
   expect message == "can't tie y[1], frozen at 2, to x[1], frozen at 1"
 }
+
+test "a refused tie of parts names the two frozen entries, and not a free one between them" {
+  var declared = Declaration.new([matrix("measured", 2, 2), matrix("symmetric", 2, 2)])
+  declared.freeze_part("measured", [1.0, 2.0, 3.0, 4.0])
+  declared.tie("symmetric[0,1]", "symmetric[1,0]")
+  var message = ""
+  declared.tie_parts("measured", "symmetric") catch problem { message = "{problem}" }
+  expect message == "can't tie measured[1,0], frozen at 3, to measured[0,1], frozen at 2"
+
+  declared.thaw(each("measured[1,0]", "measured[0,1]"))
+  declared.tie_parts("measured", "symmetric")
+}
