@@ -17,6 +17,15 @@ pub fn Declaration.new(parts: [Part]) -> Declaration fails Problem {
   Declaration { layout: Layout.new(parts), marks: Marks.new() }
 }
 
+// The entry of that name is frozen at that value.
+spec fn Declaration.has_frozen(self, entry: Entry) -> Bool {
+  any offset in 0..@layout.size { @is_frozen_entry(offset, entry) }
+}
+
+spec fn Declaration.is_frozen_entry(self, offset: Int, entry: Entry) -> Bool {
+  entry.name == @layout.spelled(offset) and identical(@marks.frozen_at(offset), some(entry.value))
+}
+
 // Makes two entries share a value, along with all that's already tied to either. If one is frozen,
 // they all are. It's refused if they're frozen at different values.
 pub fn Declaration.tie(edit self, first: Str, second: Str) fails Problem {
@@ -78,6 +87,13 @@ pub fn Declaration.tie_parts(edit self, first: Str, second: Str) fails Problem {
   }
 
   claim @marks.keeps_ties(before) and @marks.keeps_frozen_values(before)
+
+  // A refusal never sends the user to thaw an entry that isn't frozen.
+  claim if fails :frozen_apart(one, other) {
+    (old self).has_frozen(one)
+      and (old self).has_frozen(other)
+      and not identical(one.value, other.value)
+  }
 
   // Equal sizes aren't enough, since a 2 by 3 matrix would be tied to the wrong entries of a 3
   // by 2.

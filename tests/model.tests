@@ -127,3 +127,22 @@ test "any run of ties, freezes and thaws agrees with the model" (steps: List<Ste
     compare(declared, model)
   }
 }
+
+test "an entry that a refusal calls frozen is frozen at that value" (steps: List<Step>) {
+  var declared = Declaration.new([matrix("m", side, side)])
+  for step in steps {
+    apply(edit declared, step) catch problem {
+      named: List<Entry> = match problem {
+        :frozen(one) => [one]
+        :frozen_apart(one, other) => [one, other]
+        else => []
+      }
+
+      vector = Vector.new(declared)
+      for one in named {
+        expect vector.position_of(one.name) is none
+        expect vector.get(one.name).bits() == one.value.bits()
+      }
+    }
+  }
+}
