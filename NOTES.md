@@ -21,7 +21,7 @@
 - An entry that's frozen, even through a tie, has to be thawed before it's frozen at another value. Repeating a tie or a freeze is allowed, and so is tying an entry to itself.
 - A tie can't be undone, except by making the declaration again.
 - Groups have the same shape only if their parts have the same names and shapes, in the same order.
-- A refused `tie_parts` names the first pair that would clash, counting the ties that the pairs before it would have made.
+- A refused `tie_parts` names the first pair that would clash, counting the ties that the pairs before it would have made. If only those ties would freeze an entry of that pair, it names the frozen entry that the value would come from instead, so both names may be in one part.
 - A renamed part counts as one removed and one added. Its values can be moved with `get_part` and `set_part`.
 - In a carry, a new entry keeps the value that it has, unless it's tied to one that's carried. In a lossy carry, a frozen value wins, and newly tied entries take the value that came first in the earlier vector.
 - Losses are listed in the order of the earlier vector, and a refused carry names the first.

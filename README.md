@@ -94,7 +94,7 @@ The proofs are about calls that return, so they don't rule out running out of me
 
 **Ties and freezes**
 - `tie` joins the chains of its two entries and no others, and freezes both if either was frozen. Two entries are refused just when they're frozen at different values, and the refusal gives each name with its own value.
-- `tie_parts` does the same for every pair in turn. Two parts are refused just when a pair would clash, or their shapes differ at any depth. A refusal for a clash gives the first such pair's names and values.
+- `tie_parts` does the same for every pair in turn. Two parts are refused just when a pair would clash, or their shapes differ at any depth. A refusal for a clash names two entries that the first such pair would join, each with the value that it's really frozen at.
 - `freeze` and `freeze_part` freeze the whole chain of each of their entries, and nothing else. They're refused just when a frozen value would change, tied entries would differ, or the number of values is wrong. Neither they nor a tie ever moves a frozen value, even from 0 to -0.
 - `thaw` frees the whole chain of each of its entries and nothing else, and keeps the ties.
 

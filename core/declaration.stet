@@ -22,6 +22,16 @@ spec fn Declaration.has_frozen(self, entry: Entry) -> Bool {
   any offset in 0..@layout.size { @is_frozen_entry(offset, entry) }
 }
 
+// The entry is frozen, and would be tied to the offset once the pairs were. If the offset is frozen
+// already, it's the entry there.
+spec fn Declaration.would_freeze(self, entry: Entry, offset: Int, pairs: Pairs) -> Bool {
+  any source in 0..@layout.size {
+    @is_frozen_entry(source, entry)
+      and @marks.chain_after(pairs, source) == @marks.chain_after(pairs, offset)
+      and (source == offset or @marks.frozen_at(offset) is none)
+  }
+}
+
 spec fn Declaration.is_frozen_entry(self, offset: Int, entry: Entry) -> Bool {
   entry.name == @layout.spelled(offset) and identical(@marks.frozen_at(offset), some(entry.value))
 }
@@ -56,7 +66,8 @@ pub fn Declaration.tie(edit self, first: Str, second: Str) fails Problem {
 }
 
 // Ties each entry of an array, a row or a group to its counterpart in another of the same shape. If
-// any of those ties is refused, none is made.
+// that would join two entries that are frozen at different values, the refusal names those two, and
+// no tie is made.
 pub fn Declaration.tie_parts(edit self, first: Str, second: Str) fails Problem {
   spec before = old @marks
 
@@ -73,8 +84,8 @@ pub fn Declaration.tie_parts(edit self, first: Str, second: Str) fails Problem {
       fails :frozen_apart(one, other) and any k in 0..pairs.count {
         before.can_tie(pairs.first(k))
           and before.clashes_at(pairs, k)
-          and one.name == @layout.spelled(a.start + k)
-          and other.name == @layout.spelled(b.start + k)
+          and (old self).would_freeze(one, a.start + k, pairs.first(k))
+          and (old self).would_freeze(other, b.start + k, pairs.first(k))
           and identical(some(one.value), before.frozen_after(pairs.first(k), a.start + k))
           and identical(some(other.value), before.frozen_after(pairs.first(k), b.start + k))
       }
@@ -113,14 +124,24 @@ pub fn Declaration.tie_parts(edit self, first: Str, second: Str) fails Problem {
   b = other.offsets()
 
   // One tie can cause a clash in a later one, so they're all tried on a copy first.
-  var trial = @marks.excerpt(a + b)
+  entries = a + b
+  var trial = @marks.excerpt(entries)
   for i in 0..a.size {
-    invariant trial.previews(before, pairs.first(i), a + b) and before.can_tie(pairs.first(i))
+    invariant trial.previews(before, pairs.first(i), entries) and before.can_tie(pairs.first(i))
+    invariant trial.spreads(before, entries)
 
-    prove (a + b)[i] == pairs.a + i and (a + b)[a.size + i] == pairs.b + i
+    prove entries[i] == pairs.a + i and entries[a.size + i] == pairs.b + i
     trial.tie(i, a.size + i) catch clash {
       prove before.clashes_at(pairs, i)
-      fail :frozen_apart(@layout.entry(a[i], clash.first), @layout.entry(b[i], clash.second))
+      source_a = entries[@marks.frozen_source(edit trial, entries, i)]
+      source_b = entries[@marks.frozen_source(edit trial, entries, a.size + i)]
+      entry_a = @layout.entry(source_a, clash.first)
+      entry_b = @layout.entry(source_b, clash.second)
+      prove source_a < @layout.size and (old self).is_frozen_entry(source_a, entry_a)
+      prove source_b < @layout.size and (old self).is_frozen_entry(source_b, entry_b)
+      prove (old self).would_freeze(entry_a, pairs.a + i, pairs.first(i))
+      prove (old self).would_freeze(entry_b, pairs.b + i, pairs.first(i))
+      fail :frozen_apart(entry_a, entry_b)
     }
 
     prove not before.clashes_at(pairs, i)

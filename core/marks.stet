@@ -206,6 +206,45 @@ pub fn Marks.excerpt(edit self, entries: [Size]) -> Marks {
   excerpt
 }
 
+// This is an excerpt in which ties have spread the frozen values, and haven't changed or added any.
+pub spec fn Marks.spreads(self, marks: Marks, entries: [Size]) -> Bool {
+  every p, entry in entries {
+    if marks.frozen_at(entry) is not none {
+      identical(@frozen_at(p), marks.frozen_at(entry))
+    } else {
+      @frozen_at(p) is none
+        or any q in 0..entries.size { @are_tied(p, q) and marks.frozen_at(entries[q]) is not none }
+    }
+  }
+}
+
+// A place in an excerpt may be frozen only by the ties that were tried there. This returns a place
+// in its chain whose entry really is frozen, which is the same place if possible.
+pub fn Marks.frozen_source(edit self, edit trial: Marks, entries: [Size], place: Size) -> Size {
+  proved require place < entries.size and trial.frozen_at(place) is not none
+  proved require trial.spreads(self, entries)
+
+  claim @means_the_same(old self) and trial.means_the_same(old trial)
+  claim result < entries.size and (old trial).are_tied(result, place)
+  claim identical(@frozen_at(entries[result]), (old trial).frozen_at(place))
+  claim result == place or @frozen_at(entries[place]) is none
+
+  if @frozen_value(entries[place]) is not none { return place }
+  leader = trial.find_leader(place)
+  for other, entry in entries {
+    invariant @means_the_same(old self) and trial.means_the_same(old trial)
+    invariant every q in 0..other {
+      (old trial).leader(q) != leader or (old self).frozen_at(entries[q]) is none
+    }
+
+    if trial.find_leader(other) == leader and @frozen_value(entry) is not none { return other }
+  }
+
+  // The search can't come up empty.
+  prove false
+  panic("a frozen value comes from a frozen entry")
+}
+
 pub fn Marks.find_leader(edit self, entry: Size) -> Size {
   claim result == @leader(entry) and @means_the_same(old self)
 

@@ -36,13 +36,22 @@ fn Model.mark(edit self, offset: Int, level: Level?) {
   for other in @chain(offset) { @frozen[other] = level }
 }
 
-fn Model.tie(edit self, a: Int, b: Int) fails Problem {
-  if @frozen[a] is some(x) and @frozen[b] is some(y) and x != y {
-    fail :frozen_apart(entry(a, x), entry(b, y))
-  }
+fn Model.tie(edit self, firsts: [Int], seconds: [Int]) fails Problem {
+  were_frozen = (firsts + seconds).filter(offset => @frozen[offset] is not none)
+  for i, a in firsts {
+    b = seconds[i]
+    if @frozen[a] is some(x) and @frozen[b] is some(y) and x != y {
+      fail :frozen_apart(entry(@source(a, were_frozen), x), entry(@source(b, were_frozen), y))
+    }
 
-  @ties.push((a, b))
-  @mark(a, @frozen[a] else @frozen[b])
+    @ties.push((a, b))
+    @mark(a, @frozen[a] else @frozen[b])
+  }
+}
+
+fn Model.source(self, offset: Int, were_frozen: [Int]) -> Int {
+  if were_frozen.has(offset) { return offset }
+  were_frozen.filter(other => @chain(offset).has(other))[0]
 }
 
 fn Model.freeze(edit self, start: Int, levels: [Level]) fails Problem {
@@ -61,8 +70,8 @@ fn Model.freeze(edit self, start: Int, levels: [Level]) fails Problem {
 fn Model.after(self, step: Step) -> Model fails Problem {
   var next = self
   match step {
-    :tie(a, b) => next.tie(a, b)
-    :tie_rows(a, b) => for i in 0..side { next.tie(side * a + i, side * b + i) }
+    :tie(a, b) => next.tie([a], [b])
+    :tie_rows(a, b) => next.tie(offsets_in(a), offsets_in(b))
     :freeze(offset, level) => next.freeze(offset, [level])
     :freeze_row(row, levels) => next.freeze(side * row, levels)
     :thaw(offset) => next.mark(offset, none)
@@ -71,6 +80,8 @@ fn Model.after(self, step: Step) -> Model fails Problem {
 
   next
 }
+
+fn offsets_in(row: Row) -> List<Int> { List.filled_by(side, i => side * row + i) }
 
 fn name(offset: Int) -> Text { "m[{offset / side},{offset % side}]" }
 

@@ -101,7 +101,7 @@ test "a clash that only the earlier pairs cause leaves nothing tied" {
   declared.tie("y[0]", "y[1]")
   expect declared.tie_parts("x", "y") fails :frozen_apart(
     Entry { name: "x[1]", .. },
-    Entry { name: "y[1]", .. },
+    Entry { name: "x[0]", .. },
   )
   expect Vector.new(declared).position_of("y[0]") == 0
 }
