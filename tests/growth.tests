@@ -1,6 +1,6 @@
 // What a call allocates should grow no faster than its input.
 
-import flatvec { Layout, group, scalar }
+import flatvec { Declaration, Layout, Part, Vector, array, group, groups, scalar }
 import sim
 
 test "10,000 nested groups are laid out in a few megabytes" {
@@ -8,4 +8,45 @@ test "10,000 nested groups are laid out in a few megabytes" {
   for _ in 0..10_000 { part = group("g", [part]) }
   parts = [part]
   expect sim.bytes_allocated(() => { _ = Layout.new(parts) }) < 20_000_000
+}
+
+// The ways in which a declaration can be large.
+type Growth = deep | wide | wide_with_a_long_name | many_axes
+
+fn grown(growth: Growth, size: Int) -> Part {
+  scalars = List.filled_by(size, i => scalar("k{i}"))
+  match growth {
+    :deep => {
+      var part = scalar("last")
+      for one in scalars { part = groups("g", [1], [one, part]) }
+      part
+    }
+    :wide => group("g", scalars)
+    :wide_with_a_long_name => group("g".repeat(size), scalars)
+    :many_axes => array("t", List.filled(size, 1))
+  }
+}
+
+type Call = declare | name_at | offset_of | tie_parts | make_vector
+
+fn bytes_for(call: Call, part: Part) -> Int {
+  parts = [group("one", [part]), group("other", [part])]
+  var declared = Declaration.new(parts)
+  last = declared.layout.size - 1
+  name = declared.layout.name_at(last) else panic("the part has entries")
+  sim.bytes_allocated(() => {
+    match call {
+      :declare => _ = Declaration.new(parts)
+      :name_at => _ = declared.layout.name_at(last)
+      :offset_of => _ = declared.layout.offset_of(name)
+      :tie_parts => declared.tie_parts("one", "other")
+      :make_vector => _ = Vector.new(declared)
+    }
+  })
+}
+
+test "a declaration that's 16 times as large takes at most 32 times the bytes" {
+  growth = each(Growth.all)
+  call = each(Call.all)
+  expect bytes_for(call, grown(growth, 4096)) <= 32 * bytes_for(call, grown(growth, 256))
 }
