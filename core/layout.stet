@@ -84,28 +84,30 @@ spec fn Selection.is_within(self, end: Int) -> Bool {
 pub fn Layout.new(parts: [Part]) -> Layout fails Problem {
   claim if succeeds { result.is_made_from(parts) }
 
-  lay_out(parts, "")
+  var path = List<Text>()
+  lay_out(parts, edit path)
 }
 
-// The prefix is the path to these parts, for a refusal to name them in full.
-fn lay_out(parts: [Part], prefix: Str) -> Layout fails Problem {
+// The path has the names of the groups around these parts, for a refusal to name them in full.
+fn lay_out(parts: [Part], edit path: List<Text>) -> Layout fails Problem {
   claim if succeeds { result.is_made_from(parts) }
 
   var layout = Layout {}
   for _done, part in parts {
     invariant layout.is_made_from(parts[.._done])
 
-    path = prefix + part.name
+    path.push(part.name)
     if not is_valid_name(part.name) { fail :bad_name(part.name) }
-    if layout.member_numbers.has(part.name) { fail :duplicate_name(path) }
-    if part.shape.any(length => length < 0) { fail :negative_size(path) }
+    if layout.member_numbers.has(part.name) { fail :duplicate_name(path.join(".")) }
+    if part.shape.any(length => length < 0) { fail :negative_size(path.join(".")) }
 
-    group: Layout? = if part.parts is some(inner) { lay_out(inner, "{path}.") } else { none }
-    size = array_size(part.shape, group?.size else 1) else fail :too_large(path)
+    group: Layout? = if part.parts is some(inner) { lay_out(inner, edit path) } else { none }
+    size = array_size(part.shape, group?.size else 1) else fail :too_large(path.join("."))
     start = layout.size
-    layout.size = Count.of(start + size) else fail :too_large(path)
+    layout.size = Count.of(start + size) else fail :too_large(path.join("."))
     layout.member_numbers[part.name] = layout.members.size
     layout.members.push(Member { name: part.name, shape: part.shape, start, size, group })
+    path.pop()
   }
 
   layout
@@ -152,11 +154,21 @@ pub fn Layout.names(self) -> List<Text> {
 internal fn Layout.entry_name(self, offset: Int) -> Text {
   claim if 0 <= offset < @size { result == @spelled(offset) }
 
+  var name = ""
+  @add_name(edit name, offset)
+  name
+}
+
+fn Layout.add_name(self, edit name: Text, offset: Int) {
+  claim if 0 <= offset < @size { name == old name + @spelled(offset) }
+
   number = @members.partition_point(each => each.start + each.size <= offset)
   member = @members[number]
   prove if 0 <= offset < @size { member.covers(offset) and @member_at(offset) == number }
 
-  var name = member.name, rest = offset - member.start, stride: Int = member.size
+  name.add(member.name)
+  spec stem = name
+  var rest = offset - member.start, stride: Int = member.size
   spec item = item_size(member.group)
   for axis, length in member.shape {
     invariant if member.covers(offset) {
@@ -166,7 +178,7 @@ internal fn Layout.entry_name(self, offset: Int) -> Text {
           == offset_in_item(member.shape, item, offset - member.start)
         and name
             + after(if axis == 0 { '[' } else { ',' }, indexes_at(member.shape[axis..], item, rest))
-          == member.name + after('[', indexes_at(member.shape, item, offset - member.start))
+          == stem + after('[', indexes_at(member.shape, item, offset - member.start))
     }
 
     proof if length > 0 {
@@ -180,8 +192,10 @@ internal fn Layout.entry_name(self, offset: Int) -> Text {
   }
 
   if not member.shape.is_empty() { name.push(']') }
-  if member.group is some(group) { name.add(".{group.entry_name(rest)}") }
-  name
+  if member.group is some(group) {
+    name.push('.')
+    group.add_name(edit name, rest)
+  }
 }
 
 // Describes an entry for a refusal.
