@@ -219,7 +219,10 @@ pub fn Layout.offset_of(self, name: Str) -> Size fails Problem {
 // Returns the offsets of all that a name covers: an entry, an array, a group, or the part of an
 // array that has some first indexes, as `coupling[1]` is a row of a matrix.
 pub fn Layout.span_of(self, name: Str) -> Span fails Problem {
-  claim if succeeds { result.end <= @size }
+  claim if succeeds {
+    result.start + result.size() == result.end and result.end <= @size
+  }
+
   claim if @part_named(name) is some(place) {
     succeeds and result.start == place.start and result.end == place.end()
   } else {
