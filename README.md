@@ -91,6 +91,7 @@ The proofs are about calls that return, so they don't rule out running out of me
 - A layout has just the parts that were declared, in order, with no gap or overlap, at any depth.
 - Every offset has one name, and that name leads back to it. A name that `offset_of` accepts is the name of the entry that it finds, apart from spaces and leading zeros in an index.
 - A part's name covers just the entries whose names start that way.
+- A call is refused if its name finds nothing, or finds a part where it needs an entry. Below, calls are taken to have names that they accept.
 
 **Ties and freezes**
 - `tie` joins the chains of its two entries and no others, and freezes both if either was frozen. Two entries are refused just when they're frozen at different values, and the refusal gives each name with its own value.
@@ -113,7 +114,6 @@ The proofs are about calls that return, so they don't rule out running out of me
 
 - Which declarations are accepted, and why the others are refused. The proofs start from one that was accepted.
 - That `scalar`, `matrix` and the like make the parts in the table above, and that the spelling which the proofs use is the table's. Names are compared with a plain listing of generated, nested declarations.
-- That a tie, freeze, thaw, get or set is refused if its name finds nothing, or finds a part where it needs an entry. Above, those calls are taken to have names that they accept.
 - Which entries a refused freeze or set names, and that a refused carry names its first loss.
 - `pack_gradient`, and the wording of refusals and losses.
 

@@ -53,6 +53,8 @@ pub fn Declaration.tie(edit self, first: Str, second: Str) fails Problem {
     } else {
       succeeds and @marks.adds_tie(before, a, b)
     }
+  } else {
+    fails
   }
 
   a = @layout.offset_of(first)
@@ -90,6 +92,8 @@ pub fn Declaration.tie_parts(edit self, first: Str, second: Str) fails Problem {
           and identical(some(other.value), before.frozen_after(pairs.first(k), b.start + k))
       }
     }
+  } else {
+    fails
   }
 
   // However the pairs meet, each ends up tied, no tie is lost and no frozen value moves.
@@ -170,6 +174,8 @@ pub fn Declaration.freeze(edit self, name: Str, value: F64) fails Problem {
     } else {
       succeeds and @marks.sets_frozen(before, offset, value)
     }
+  } else {
+    fails
   }
 
   offset = @layout.offset_of(name)
@@ -193,6 +199,8 @@ pub fn Declaration.freeze_part(edit self, name: Str, values: [F64]) fails Proble
     } else {
       fails
     }
+  } else {
+    fails
   }
 
   claim @marks.keeps_frozen_values(before)
@@ -240,6 +248,8 @@ pub fn Declaration.thaw(edit self, name: Str) fails Problem {
   claim if fails { @marks.means_the_same(before) }
   claim if @layout.span_of(name) returns span {
     succeeds and @marks.thaws_all(before, span.start, span.end)
+  } else {
+    fails
   }
 
   span = @layout.span_of(name)

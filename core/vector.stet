@@ -92,7 +92,11 @@ pub fn Vector.position_at(self, offset: Int) -> Size? {
 
 // Returns an entry's position in the free vector, or none if it's frozen.
 pub fn Vector.position_of(self, name: Str) -> Size? fails Problem {
-  claim if @layout.offset_of(name) returns offset { succeeds and result == @position_at(offset) }
+  claim if @layout.offset_of(name) returns offset {
+    succeeds and result == @position_at(offset)
+  } else {
+    fails
+  }
 
   @position_at(@layout.offset_of(name))
 }
@@ -131,7 +135,11 @@ pub fn Vector.values(self) -> List<F64> {
 
 // Returns the value of one entry.
 pub fn Vector.get(self, name: Str) -> F64 fails Problem {
-  claim if @layout.offset_of(name) returns offset { succeeds and identical(result, @value(offset)) }
+  claim if @layout.offset_of(name) returns offset {
+    succeeds and identical(result, @value(offset))
+  } else {
+    fails
+  }
 
   @value(@layout.offset_of(name))
 }
@@ -140,6 +148,8 @@ pub fn Vector.get(self, name: Str) -> F64 fails Problem {
 pub fn Vector.get_part(self, name: Str) -> List<F64> fails Problem {
   claim if @layout.span_of(name) returns span {
     succeeds and result.size == span.size() and @holds(span.start, result)
+  } else {
+    fails
   }
 
   span = @layout.span_of(name)
@@ -155,6 +165,8 @@ pub fn Vector.set(edit self, name: Str, value: F64) fails Problem {
     } else {
       fails
     }
+  } else {
+    fails
   }
 
   @write(@layout.offset_of(name), [value])
@@ -170,6 +182,8 @@ pub fn Vector.set_part(edit self, name: Str, values: [F64]) fails Problem {
     } else {
       fails
     }
+  } else {
+    fails
   }
 
   span = @layout.span_of(name)

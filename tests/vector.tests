@@ -106,6 +106,7 @@ test "only what was declared can be read or set" {
   expect vector.get("q") fails :unknown_name("q")
   expect vector.get_part("q") fails :unknown_name("q")
   expect vector.position_of("q") fails :unknown_name("q")
+  expect vector.position_of("rates") fails :not_an_entry("rates")
   expect vector.set("q", 1.0) fails :unknown_name("q")
   expect vector.set("rates", 1.0) fails :not_an_entry("rates")
   expect vector.set_part("q", []) fails :unknown_name("q")
