@@ -104,6 +104,7 @@ The proofs are about calls that return, so they don't rule out running out of me
 - Frozen entries have no position. Other entries share one just when they're tied. Every position belongs to some entry, and goes by the name of its first.
 - Unpacking, setting and carrying never change a frozen value. What's set reads back, and only those entries and their ties change.
 - A refused tie, freeze, thaw, set, unpack or carry changes nothing.
+- A freeze or set that's refused for its values names a frozen entry that it would change, or two tied ones that it would make differ.
 
 **Carries**
 - Two entries are matched just when they have the same name. A carry gives each free position the first earlier value that belongs to it, and leaves the others alone.
@@ -114,7 +115,7 @@ The proofs are about calls that return, so they don't rule out running out of me
 
 - Which declarations are accepted, and why the others are refused. The proofs start from one that was accepted.
 - That `scalar`, `matrix` and the like make the parts in the table above, and that the spelling which the proofs use is the table's. Names are compared with a plain listing of generated, nested declarations.
-- Which entries a refused freeze or set names, and that a refused carry names its first loss.
+- That a refused carry names its first loss.
 - `pack_gradient`, and the wording of refusals and losses.
 
 Generated runs of ties, freezes and thaws are also compared with a plain model, and carries with ones made by hand. Both use 0, -0 and NaN.

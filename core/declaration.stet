@@ -170,7 +170,7 @@ pub fn Declaration.freeze(edit self, name: Str, value: F64) fails Problem {
   claim if fails { @marks.means_the_same(before) }
   claim if @layout.offset_of(name) returns offset {
     if before.frozen_at(offset) is some(held) and not identical(held, value) {
-      fails :frozen(_)
+      fails :frozen(entry) and entry.name == name and identical(entry.value, held)
     } else {
       succeeds and @marks.sets_frozen(before, offset, value)
     }
@@ -194,10 +194,12 @@ pub fn Declaration.freeze_part(edit self, name: Str, values: [F64]) fails Proble
   claim identical(@layout, old @layout)
   claim if fails { @marks.means_the_same(before) }
   claim if @layout.span_of(name) returns span {
-    if values.size == span.size() and before.can_freeze(span.start, values) {
+    if values.size != span.size() {
+      fails :wrong_size(_, _)
+    } else if before.can_freeze(span.start, values) {
       succeeds and @marks.freezes_all(before, span.start, values)
     } else {
-      fails
+      fails problem and (old self).explains(problem, span.start, values)
     }
   } else {
     fails
@@ -237,6 +239,23 @@ pub fn Declaration.freeze_part(edit self, name: Str, values: [F64]) fails Proble
     invariant @marks.keeps_frozen_values(before)
 
     @marks.freeze(span.start + i, value)
+  }
+}
+
+// The problem names a frozen entry that the values would change, or tied ones that they'd make
+// differ.
+spec fn Declaration.explains(self, problem: Problem, start: Int, values: [F64]) -> Bool {
+  any i in 0..values.size {
+    match problem {
+      :frozen(entry) => @is_frozen_entry(start + i, entry) and not identical(entry.value, values[i])
+      :tied(one, other) => any k in 0..i {
+        @marks.are_tied(start + k, start + i)
+          and @layout.describes(one, start + k, values[k])
+          and @layout.describes(other, start + i, values[i])
+          and not identical(values[k], values[i])
+      }
+      else => false
+    }
   }
 }
 

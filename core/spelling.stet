@@ -12,6 +12,11 @@ pub spec fn Layout.spelled(self, offset: Int) -> [u8] {
   step + ['.'] + group.spelled(offset_in_item(member.shape, item, offset - member.start))
 }
 
+// The entry has the offset's name, and this value.
+pub spec fn Layout.describes(self, entry: Entry, offset: Int, value: F64) -> Bool {
+  entry.name == @spelled(offset) and identical(entry.value, value)
+}
+
 // `found` is the one offset that has this name, or is none if no offset has it.
 pub spec fn Layout.matches(self, found: Int?, name: [u8]) -> Bool {
   (if found is some(offset) { 0 <= offset < @size })

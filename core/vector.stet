@@ -163,7 +163,7 @@ pub fn Vector.set(edit self, name: Str, value: F64) fails Problem {
     if (old self).can_hold(offset, [value]) {
       succeeds and @is_written(old self, offset, [value])
     } else {
-      fails
+      fails problem and (old self).explains(problem, offset, [value])
     }
   } else {
     fails
@@ -177,10 +177,12 @@ pub fn Vector.set(edit self, name: Str, value: F64) fails Problem {
 pub fn Vector.set_part(edit self, name: Str, values: [F64]) fails Problem {
   claim if fails { identical(self, old self) }
   claim if @layout.span_of(name) returns span {
-    if values.size == span.size() and (old self).can_hold(span.start, values) {
+    if values.size != span.size() {
+      fails :wrong_size(_, _)
+    } else if (old self).can_hold(span.start, values) {
       succeeds and @is_written(old self, span.start, values)
     } else {
-      fails
+      fails problem and (old self).explains(problem, span.start, values)
     }
   } else {
     fails
@@ -195,6 +197,7 @@ pub fn Vector.set_part(edit self, name: Str, values: [F64]) fails Problem {
 pub fn Vector.set_values(edit self, values: [F64]) fails Problem {
   claim succeeds == (values.size == @layout.size and (old self).can_hold(0, values))
   claim if succeeds { @is_written(old self, 0, values) } else { identical(self, old self) }
+  claim if values.size == @layout.size and fails problem { (old self).explains(problem, 0, values) }
 
   check_size(values, @layout.size)
   @write(0, values)
@@ -205,6 +208,7 @@ fn Vector.write(edit self, start: Size, values: [F64]) fails Problem {
 
   claim succeeds == (old self).can_hold(start, values)
   claim if succeeds { @is_written(old self, start, values) } else { identical(self, old self) }
+  claim if fails problem { (old self).explains(problem, start, values) }
 
   @check_write(start, values)
   for i, value in values {
@@ -216,6 +220,7 @@ fn Vector.check_write(self, start: Size, values: [F64]) fails Problem {
   require start + values.size <= @layout.size
 
   claim succeeds == @can_hold(start, values)
+  claim if fails problem { @explains(problem, start, values) }
 
   // For each free position, the index of the first value that's meant for it.
   var first_writes = Map<Size, Size>()
@@ -253,6 +258,25 @@ pub spec fn Vector.can_hold(self, start: Size, values: [F64]) -> Bool {
       }
     } else {
       identical(values[i], @value(start + i))
+    }
+  }
+}
+
+// The problem names a frozen entry that the values would change, or tied ones that they'd make
+// differ.
+spec fn Vector.explains(self, problem: Problem, start: Size, values: [F64]) -> Bool {
+  start + values.size <= @layout.size and any i in 0..values.size {
+    match problem {
+      :frozen(entry) => @position_at(start + i) is none
+        and @layout.describes(entry, start + i, @value(start + i))
+        and not identical(entry.value, values[i])
+      :tied(one, other) => @position_at(start + i) is some(position) and any k in 0..i {
+        @position_at(start + k) == position
+          and @layout.describes(one, start + k, values[k])
+          and @layout.describes(other, start + i, values[i])
+          and not identical(values[k], values[i])
+      }
+      else => false
     }
   }
 }

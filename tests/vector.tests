@@ -86,6 +86,14 @@ test "a frozen entry can only be set to the value that it has" {
   expect vector.get_part("position") == [9.0, 1.0]
 }
 
+test "a refused set names the frozen entry, wherever it is" {
+  var declared = sample()
+  declared.freeze("coupling[1,1]", 7.0)
+  var vector = Vector.new(declared), message = ""
+  vector.set_part("coupling[1]", [1.0, 2.0]) catch problem { message = "{problem}" }
+  expect message == "coupling[1,1] is frozen at 7"
+}
+
 test "tied entries can't be given different values" {
   var vector = Vector.new(sample())
   var message = ""
