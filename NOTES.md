@@ -15,7 +15,7 @@
 
 ## Other rules
 - A part's name can't be empty, have `.`, `[` or `]` in it, or be used twice in one group. Names are compared exactly, but an index may have leading zeros, and spaces around it.
-- An axis may have size 0, and a group may be empty.
+- An axis may have size 0, and a group may be empty. A group of more than 2^32 entries is refused, even in an array of size 0.
 - An array or a group isn't an entry, even if it holds just one. So a scalar's value isn't carried into a series that takes its name.
 - Free positions are in the order of their first entries, whatever order the ties were made in.
 - An entry that's frozen, even through a tie, has to be thawed before it's frozen at another value. Repeating a tie or a freeze is allowed, and so is tying an entry to itself.

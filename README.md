@@ -88,6 +88,7 @@ A vector holds up to 2^32 entries. With 3 million, bench/main.stet packs and unp
 The proofs are about calls that return, so they don't rule out running out of memory, or out of stack in very deep groups. They take the standard library's claims as given, including its union-find's.
 
 **Names**
+- A declaration is refused just when a name is empty, has a dot or a square bracket, or is used twice in a group, an axis is negative, or the vector or a group has more than 2^32 entries.
 - A layout has just the parts that were declared, in order, with no gap or overlap, at any depth.
 - Every offset has one name, and that name leads back to it. A name that `offset_of` accepts is the name of the entry that it finds, apart from spaces and leading zeros in an index.
 - A part's name covers just the entries whose names start that way.
@@ -113,7 +114,7 @@ The proofs are about calls that return, so they don't rule out running out of me
 
 ## What's only tested
 
-- Which declarations are accepted, and why the others are refused. The proofs start from one that was accepted.
+- Which part a refused declaration names, and which reason it gives.
 - That `scalar`, `matrix` and the like make the parts in the table above, and that the spelling which the proofs use is the table's. Names are compared with a plain listing of generated, nested declarations.
 - That a refused carry names its first loss.
 - `pack_gradient`, and the wording of refusals and losses.

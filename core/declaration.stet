@@ -1,7 +1,7 @@
 // Lets the user tie and freeze entries by name.
 
 import ./floats { is_same }
-import ./layout { Layout, Part }
+import ./layout { Layout, Part, are_acceptable }
 import ./marks { Marks, Pairs }
 import ./problem { Entry, Problem, check_size }
 
@@ -10,6 +10,7 @@ pub type Declaration { pub readonly layout: Layout, internal readonly marks: Mar
 
 // Declares the parts, with nothing tied or frozen.
 pub fn Declaration.new(parts: [Part]) -> Declaration fails Problem {
+  claim succeeds == are_acceptable(parts)
   claim if succeeds {
     result.layout.is_made_from(parts) and result.marks.is_blank()
   }

@@ -1,6 +1,6 @@
 // Assigns offsets to a declaration's parts, and translates between offsets and names.
 
-part spelling, reading, proofs/names, proofs/parts, proofs/sizes
+part accepting, spelling, reading, proofs/names, proofs/parts, proofs/sizes
 
 import ./problem { Entry, Problem }
 
@@ -82,6 +82,7 @@ spec fn Selection.is_within(self, end: Int) -> Bool {
 }
 
 pub fn Layout.new(parts: [Part]) -> Layout fails Problem {
+  claim succeeds == are_acceptable(parts)
   claim if succeeds { result.is_made_from(parts) }
 
   var path = List<Text>()
@@ -90,12 +91,17 @@ pub fn Layout.new(parts: [Part]) -> Layout fails Problem {
 
 // The path has the names of the groups around these parts, for a refusal to name them in full.
 fn lay_out(parts: [Part], edit path: List<Text>) -> Layout fails Problem {
-  claim if succeeds { result.is_made_from(parts) }
+  claim succeeds == are_acceptable(parts)
+  claim if succeeds {
+    result.is_made_from(parts) and result.size == entry_count(parts)
+  }
 
   var layout = Layout {}
   for _done, part in parts {
     invariant layout.is_made_from(parts[.._done])
+    invariant layout.size == entry_count(parts[.._done]) and are_acceptable(parts[.._done])
 
+    proof first_parts_are_smaller(parts, _done + 1)
     path.push(part.name)
     if not is_valid_name(part.name) { fail :bad_name(part.name) }
     if layout.member_numbers.has(part.name) { fail :duplicate_name(path.join(".")) }
@@ -121,6 +127,9 @@ fn is_valid_name(name: Str) -> Bool {
 // Returns none if the array is too large.
 fn array_size(shape: [Int], item_size: Count) -> Count? {
   claim if result is some(size) { size == volume(shape, item_size) }
+  claim if result is none and (every length in shape { length >= 0 }) {
+    volume(shape, item_size) > max_entries
+  }
 
   proof empty_axis_empties(shape, item_size)
   if shape.has(0) { return 0 }
@@ -129,6 +138,7 @@ fn array_size(shape: [Int], item_size: Count) -> Count? {
     invariant volume(shape[_axis..], size) == volume(shape, item_size)
 
     proof volume_scales(shape[_axis + 1..], size, length)
+    proof axes_never_shrink(shape[_axis + 1..], size * length)
     size = try Count.of(try size.checked_mul(length))
   }
 

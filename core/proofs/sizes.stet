@@ -20,3 +20,23 @@ proof fn row_is_inside(index: Int, length: Int, stride: Int) {
   claim length * stride / length == stride
   claim 0 <= index * stride and index * stride + stride <= length * stride
 }
+
+proof fn axes_never_shrink(shape: [Int], item_size: Int) {
+  claim if item_size >= 0 and (every length in shape { length > 0 }) {
+    volume(shape, item_size) >= item_size
+  }
+
+  if not shape.is_empty() { axes_never_shrink(shape[1..], item_size) }
+}
+
+proof fn first_parts_are_smaller(parts: [Part], count: Int) {
+  require 0 <= count <= parts.size
+  decreases parts.size - count
+
+  claim entry_count(parts[..count]) <= entry_count(parts)
+
+  if count < parts.size {
+    first_parts_are_smaller(parts, count + 1)
+    prove parts[..count + 1][..count] == parts[..count]
+  }
+}
