@@ -127,6 +127,28 @@ test "a gradient is summed over ties, and left out for frozen entries" {
   expect vector.pack_gradient(gradient[..5]) fails :wrong_size(8, 5)
 }
 
+fn cost(vector: Vector, slopes: [F64]) -> F64 {
+  var total = 0.0
+  for offset, value in vector.values() { total += slopes[offset] * value }
+  total
+}
+
+test "a packed gradient is what a step in each free value does to the cost" (eighths: [i32; 8]) {
+  // These add up exactly, in any order.
+  slopes = eighths.map(count => F64(count) / 8.0)
+  start = Vector.new(sample())
+  expect start.pack_gradient(slopes) == start.free_names().map(name => {
+    var moved = copy start
+    moved.set(name, 1.0)
+    cost(moved, slopes) - cost(start, slopes)
+  })
+}
+
+test "a frozen entry's derivative is left out, even if it isn't finite" {
+  gradient = [each(F64.infinity(), 0.0 / 0.0)] + List.filled(7, 1.0)
+  expect Vector.new(sample()).pack_gradient(gradient) == [1.0, 1.0, 3.0, 1.0, 1.0]
+}
+
 test "a long chain has one position, whichever end it's tied from" {
   size = 50_000
   is_backward = each(false, true)
