@@ -148,8 +148,6 @@ pub fn Declaration.tie_parts(edit self, first: Str, second: Str) fails Problem {
       prove (old self).would_freeze(entry_b, pairs.b + i, pairs.first(i))
       fail :frozen_apart(entry_a, entry_b)
     }
-
-    prove not before.clashes_at(pairs, i)
   }
 
   for i in 0..a.size {

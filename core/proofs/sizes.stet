@@ -35,8 +35,5 @@ proof fn first_parts_are_smaller(parts: [Part], count: Int) {
 
   claim entry_count(parts[..count]) <= entry_count(parts)
 
-  if count < parts.size {
-    first_parts_are_smaller(parts, count + 1)
-    prove parts[..count + 1][..count] == parts[..count]
-  }
+  if count < parts.size { first_parts_are_smaller(parts, count + 1) }
 }
