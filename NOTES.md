@@ -3,6 +3,8 @@
 ## Open questions
 - **Are 0 and -0 different values?** Here they are, so entries frozen at 0 and at -0 can't be tied. Tying them would flip the sign of a frozen value, which `1 / x` and `atan2` can see. Any NaN counts as the same value as any other.
 - **Do ties and freezes carry over to a changed declaration?** Here they belong to the declaration, and only values are carried. To keep them, go on editing the same declaration, or make both with one function.
+- **Should there be a limit on how deep groups nest?** Here there's none, since the spec gives none, so a declaration that's too deep for the stack panics. With a limit it would be refused, which matters if declarations come from untrusted input.
+- **Should a bad name's refusal say which group it's in?** Here it quotes just the name, since in a full path an empty name or a stray dot can't be seen. The other refusals of a declaration give the path. Giving both would add a field to `Problem.bad_name`.
 
 ## Rules that must always hold
 1. Unpacking a free vector and then packing returns the same free vector.

@@ -72,7 +72,7 @@ A call that's refused fails with a `Problem`, which prints as a sentence, and ch
 | `get(name)`, `get_part(name)`, `values()` | Reads an entry, or copies out a part or the whole vector. |
 | `set(name, value)`, `set_part(name, values)`, `set_values(values)` | Writes them, and all that's tied to them. It's refused if a frozen value would change, or tied entries would differ. |
 | `free_name_at(position)`, `free_names()` | Names the solver's entries. Tied entries go by the first of their names. |
-| `position_of(name)`, `position_at(offset)` | Finds an entry in the solver's vector, or returns none if it's frozen. |
+| `position_of(name)`, `position_at(offset)` | Finds an entry in the solver's vector, or returns none if it's frozen. `position_at` also returns none for an offset outside the vector. |
 | `carry_from(earlier)` | Takes each value from the entry of the same name. It's refused if one would be lost, because its entry is gone, or is now frozen at or tied to another value. |
 | `carry_from_lossy(earlier)` | Carries what it can, and returns a `Loss` for each of the rest. |
 
@@ -81,11 +81,11 @@ A call that's refused fails with a `Problem`, which prints as a sentence, and ch
 | `size`, `name_at(offset)`, `names()` | Counts and names the entries. |
 | `offset_of(name)`, `span_of(name)` | Returns an entry's offset, or a part's `start` and `end`. |
 
-A vector holds up to 2^32 entries. With 3 million, bench/main.stet packs and unpacks in about 1 ms, and carries all the values over in about 0.6 s. In a hot loop, look offsets up beforehand, and index one copy of `values()`.
+A vector holds up to 2^32 entries, at about 24 bytes each. With 3 million, bench/main.stet packs and unpacks in about 1 ms, and carries all the values over in about 0.6 s. In a hot loop, look offsets up beforehand, and index one copy of `values()`.
 
 ## What's proved
 
-The proofs are about calls that return, so they don't rule out running out of memory, or out of stack in very deep groups. They take the standard library's claims as given, including its union-find's.
+The proofs are about calls that return, so they don't rule out running out of memory, or out of stack, which a native build does between 50,000 and 100,000 groups deep. They take the standard library's claims as given, including its union-find's.
 
 **Names**
 - A declaration is refused just when a name is empty, has a dot or a square bracket, or is used twice in a group, an axis is negative, or the vector or a group has more than 2^32 entries.
