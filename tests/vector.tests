@@ -22,6 +22,11 @@ test "a solver sees no frozen entry, and only the first of a chain" {
   expect vector.free_name_at(each(-1, 5)) is none and vector.position_at(each(-1, 8)) is none
 }
 
+test "an offset outside the vector has no position" {
+  vector = Vector.new(Declaration.new([series("x", 2)]))
+  expect vector.position_at(each(-1, 2, Int.min_value(), Int.max_value())) is none
+}
+
 test "free entries start at the fill" {
   expect Vector.new(sample()).get_part("position") == [9.0, 0.0]
   expect Vector.new(sample(), fill: 0.5).get_part("position") == [9.0, 0.5]
