@@ -1,29 +1,45 @@
 # Notes
 
 ## Open questions
-- **Are 0 and -0 different values?** Here they are, so entries frozen at 0 and at -0 can't be tied. Tying them would flip the sign of a frozen value, which `1 / x` and `atan2` can see. Any NaN counts as the same value as any other.
-- **Do ties and freezes carry over to a changed declaration?** Here they belong to the declaration, and only values are carried. To keep them, go on editing the same declaration, or make both with one function.
-- **Should there be a limit on how deep groups nest?** Here there's none, since the spec gives none, so a declaration that's too deep for the stack panics. With a limit it would be refused, which matters if declarations come from untrusted input.
-- **Should a bad name's refusal say which group it's in?** Here it quotes just the name, since in a full path an empty name or a stray dot can't be seen. The other refusals of a declaration give the path. Giving both would add a field to `Problem.bad_name`.
+- **May an entry that's bounded from minus infinity to infinity be NaN?** Here it may, since those are the ends of an entry without bounds, and neither a user nor a solver can tell the two apart. Otherwise such bounds would be a way to rule out NaN and nothing else.
+- **Which entries should a refused `tie_parts` name, if only its own earlier pairs would bound the pair that clashes?** Here it names the entries that really have the clashing bounds, as it does for frozen values. So if q[0] is tied to q[1], tying p to q may name p[1] and p[0]. Naming the pair would give q[1] bounds that it doesn't have.
 
 ## Rules that must always hold
-1. Unpacking a free vector and then packing returns the same free vector.
+1. Unpacking a free vector and then packing returns the same free vector, unless the unpack is refused.
 2. Tied entries have one value and one free position, even when they're tied through a chain. Entries that aren't tied never share a position.
 3. Freezing any of the tied entries freezes them all. A solver never sees a frozen entry, and nothing written to a vector changes one.
 4. Tying entries that are frozen at different values is refused, with both names.
 5. Every offset has one name, and that name leads back to it.
 6. When the declaration changes, a value stays with its name, and none is lost without the caller being told.
 7. A call that's refused changes nothing.
+8. No vector ever holds a value outside its entry's bounds, however the value got there.
+9. The solver's lists are exact: NaN aside, a free vector of the right size unpacks just when each value is within its listed ends.
+10. Bounds never change a value that's unpacked, set, frozen or carried without the caller being told.
 
 ## Other rules
 - A part's name can't be empty, have `.`, `[` or `]` in it, or be used twice in one group. Names are compared exactly, but an index may have leading zeros, and spaces around it.
+- A bad name's refusal quotes just the name. The other refusals of a declaration give its path.
+- Groups may nest to any depth.
+- 0 and -0 are different values, so entries frozen at them can't be tied. Any NaN is the same value as any other.
 - An axis may have size 0, and a group may be empty. A group of more than 2^32 entries is refused, even in an array of size 0.
 - An array or a group isn't an entry, even if it holds just one. So a scalar's value isn't carried into a series that takes its name.
 - Free positions are in the order of their first entries, whatever order the ties were made in.
 - An entry that's frozen, even through a tie, has to be thawed before it's frozen at another value. Repeating a tie or a freeze is allowed, and so is tying an entry to itself.
 - A tie can't be undone, except by making the declaration again.
 - Groups have the same shape only if their parts have the same names and shapes, in the same order.
-- A refused `tie_parts` names the first pair that would clash, counting the ties that the pairs before it would have made. If only those ties would freeze an entry of that pair, it names the frozen entry that the value would come from instead, so both names may be in one part.
+- A refused `tie_parts` names the first pair that would clash, counting the ties that the pairs before it would have made. If only those ties would give an entry of that pair the frozen value or the bounds that clash, it names the entry that they would come from instead, so both names may be in one part.
+- Bounds include their ends, which may be equal or infinite, and are compared as numbers, so -0 is within 0 to 1. An end can't be NaN, and the lower can't be above the upper, even for a part with no entries. Equal ends don't freeze an entry.
+- An entry without bounds runs from minus infinity to infinity, and only such an entry may be NaN.
+- Bounding again narrows an entry to the overlap, and tied entries share the overlap of all their bounds, whatever order things were declared in. If one end is given as both 0 and -0, a lower end is 0 and an upper end is -0.
+- Unbounding removes the bounds of all that's tied to an entry too. Thawing leaves bounds in place.
+- A bound, tie or freeze is refused if it would leave an empty overlap, or a frozen value outside its bounds. The refusal names the entry, or both for a tie, and gives the values or bounds that clash.
+- In a new vector, a free entry starts at the fill, or at the nearest end if the fill is outside. For a bounded entry, a fill of NaN counts as 0.
+- Unpacking, setting or freezing a value outside its bounds is refused, with the first such entry's name, the value and the bounds.
+- If one entry or pair is at fault in several ways, a frozen value that would change is reported first, then bounds that don't overlap, then a value outside its bounds, and then tied entries that would differ.
+- Moving a free vector within bounds leaves NaNs as they are, so the result may still be refused by `unpack`.
+- A free position is at an end if its value equals a finite one, as a number.
+- A carry moves only values, and no ties, freezes or bounds.
 - A renamed part counts as one removed and one added. Its values can be moved with `get_part` and `set_part`.
 - In a carry, a new entry keeps the value that it has, unless it's tied to one that's carried. In a lossy carry, a frozen value wins, and newly tied entries take the value that came first in the earlier vector.
+- An earlier value outside a free entry's bounds is a loss. If it's the first for its position, a lossy carry moves it to the nearest end, or if it's NaN, leaves the position as it was. A frozen entry's cause is always frozen, and out of bounds comes before tied.
 - Losses are listed in the order of the earlier vector, and a refused carry names the first.
