@@ -3,6 +3,7 @@
 
 pub module
 
+import ./core/bounds
 import ./core/declaration
 import ./core/layout
 import ./core/problem
@@ -15,7 +16,9 @@ pub type Layout = layout.Layout
 pub type Span = layout.Span
 pub type Declaration = declaration.Declaration
 pub type Vector = vector.Vector
+pub type Bounds = bounds.Bounds
 pub type Entry = problem.Entry
+pub type BoundedEntry = problem.BoundedEntry
 pub type Loss = problem.Loss
 pub type Cause = problem.Cause
 pub type Problem = problem.Problem

@@ -5,6 +5,10 @@ const infinity = F64.infinity()
 // Both ends are included. They're compared as numbers, so -0 is within 0 to 1.
 pub data Bounds { lower: F64, upper: F64 } where lower <= upper
 
+pub Bounds is Shown {
+  fn text(self) -> Text { "from {@lower} to {@upper}" }
+}
+
 // The bounds of an entry that was given none.
 pub const unbounded = Bounds { lower: -infinity, upper: infinity }
 

@@ -1,14 +1,15 @@
-// Lets the user tie and freeze entries by name.
+// Lets the user tie, freeze and bound entries by name.
 
+import ./bounds { Bounds }
 import ./floats { is_same }
 import ./layout { Layout, Part, are_acceptable }
 import ./marks { Marks, Pairs }
-import ./problem { Entry, Problem, check_size }
+import ./problem { BoundedEntry, Entry, Problem, check_size }
 
-// A vector's parts, and which of their entries are tied or frozen.
+// A vector's parts, and which of their entries are tied, frozen or bounded.
 pub type Declaration { pub readonly layout: Layout, internal readonly marks: Marks }
 
-// Declares the parts, with nothing tied or frozen.
+// Declares the parts, with nothing tied, frozen or bounded.
 pub fn Declaration.new(parts: [Part]) -> Declaration fails Problem {
   claim succeeds == are_acceptable(parts)
   claim if succeeds {
@@ -161,7 +162,8 @@ pub fn Declaration.tie_parts(edit self, first: Str, second: Str) fails Problem {
 }
 
 // Fixes an entry at a value, along with all that's tied to it. It's refused if the entry is already
-// frozen at another value, which may have come through a tie that the caller has overlooked.
+// frozen at another value, which may have come through a tie that the caller has overlooked, or if
+// the value is outside its bounds.
 pub fn Declaration.freeze(edit self, name: Str, value: F64) fails Problem {
   spec before = old @marks
 
@@ -182,6 +184,8 @@ pub fn Declaration.freeze(edit self, name: Str, value: F64) fails Problem {
     fail :frozen(Entry { name, value: held })
   }
 
+  bounds = @marks.find_bounds(offset)
+  if not bounds.contains(value) { fail :out_of_bounds(Entry { name, value }, bounds) }
   @marks.freeze(offset, value)
 }
 
@@ -227,6 +231,9 @@ pub fn Declaration.freeze_part(edit self, name: Str, values: [F64]) fails Proble
       fail :frozen(@layout.entry(offset, held))
     }
 
+    bounds = @marks.find_bounds(offset)
+    if not bounds.contains(value) { fail :out_of_bounds(@layout.entry(offset, value), bounds) }
+
     first = first_values.get_or_insert(@marks.find_leader(offset), i)
     if not is_same(values[first], value) {
       fail :tied(@layout.entry(span.start + first, values[first]), @layout.entry(offset, value))
@@ -258,7 +265,7 @@ spec fn Declaration.explains(self, problem: Problem, start: Int, values: [F64]) 
   }
 }
 
-// Frees an entry or a whole part, along with all that's tied to it. The ties remain.
+// Frees an entry or a whole part, along with all that's tied to it. The ties and bounds remain.
 pub fn Declaration.thaw(edit self, name: Str) fails Problem {
   spec before = old @marks
 
@@ -272,4 +279,34 @@ pub fn Declaration.thaw(edit self, name: Str) fails Problem {
 
   span = @layout.span_of(name)
   for offset in span.start..span.end { @marks.thaw(offset) }
+}
+
+// Keeps an entry, or each entry of a part, between two ends, along with all that's tied to it. An
+// entry that has bounds already is narrowed to the overlap. If any would be left with no overlap,
+// or frozen outside its bounds, the refusal names the first, and none is bounded.
+pub fn Declaration.bound(edit self, name: Str, lower: F64, upper: F64) fails Problem {
+  span = @layout.span_of(name)
+
+  // A NaN fails this comparison too.
+  if not (lower <= upper) { fail :bad_ends(name, lower, upper) }
+  given = Bounds { lower, upper }
+
+  for offset in span.start..span.end {
+    bounds = @marks.find_bounds(offset)
+    if not bounds.meets(given) {
+      fail :no_overlap(BoundedEntry { name: @layout.entry_name(offset), bounds }, given)
+    }
+
+    if @marks.frozen_value(offset) is some(held) and not given.contains(held) {
+      fail :excludes_frozen(@layout.entry(offset, held), given)
+    }
+  }
+
+  for offset in span.start..span.end { @marks.narrow(offset, given) }
+}
+
+// Removes the bounds of an entry or a whole part, and those of all that's tied to it.
+pub fn Declaration.unbound(edit self, name: Str) fails Problem {
+  span = @layout.span_of(name)
+  for offset in span.start..span.end { @marks.unbound(offset) }
 }

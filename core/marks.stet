@@ -1,13 +1,14 @@
-// Keeps track of which offsets are tied and which are frozen.
+// Keeps track of which offsets are tied, which are frozen and which are bounded.
 
 part pairs
 
 import graph { UnionFind }
+import ./bounds { Bounds, unbounded }
 import ./floats { is_same }
 
-// The first of a set of tied entries is its leader. A frozen value is kept once, under the leader,
-// so a set can't be partly frozen.
-pub type Marks { ties: UnionFind, frozen: Map<Size, F64> }
+// The first of a set of tied entries is its leader. A frozen value and bounds are kept once, under
+// the leader, so a set can't be partly frozen or partly bounded.
+pub type Marks { ties: UnionFind, frozen: Map<Size, F64>, bounds: Map<Size, Bounds> }
 
 // The values at which two entries are frozen.
 pub data Clash { first: F64, second: F64 }
@@ -125,7 +126,7 @@ pub spec fn Marks.means_the_same(self, other: Marks) -> Bool {
 pub fn Marks.new() -> Marks {
   claim result.is_blank()
 
-  Marks { ties: UnionFind.new(), frozen: Map() }
+  Marks { ties: UnionFind.new(), frozen: Map(), bounds: Map() }
 }
 
 pub fn Marks.tie(edit self, a: Size, b: Size) fails Clash {
@@ -167,6 +168,23 @@ pub fn Marks.frozen_value(edit self, entry: Size) -> F64? {
 
   leader = @ties.find(entry)
   @frozen.get(leader)
+}
+
+// The caller has checked that the bounds meet the entry's own.
+pub fn Marks.narrow(edit self, entry: Size, bounds: Bounds) {
+  leader = @ties.find(entry)
+  @bounds[leader] = @bounds_under(leader).overlap(bounds) else panic("the bounds meet")
+}
+
+pub fn Marks.unbound(edit self, entry: Size) {
+  leader = @ties.find(entry)
+  _ = @bounds.swap_remove(leader)
+}
+
+pub fn Marks.find_bounds(edit self, entry: Size) -> Bounds {
+  if not @has_bounds() { return unbounded }
+  leader = @ties.find(entry)
+  @bounds_under(leader)
 }
 
 // Returns the marks of just some entries, which are numbered by their places in the list.
@@ -262,3 +280,8 @@ pub fn Marks.leaders(self, size: Size) -> List<Size> {
 
 // The value at which a leader's set is frozen.
 pub fn Marks.value_under(self, leader: Size) -> F64? { @frozen.get(leader) }
+
+// The bounds of a leader's set.
+pub fn Marks.bounds_under(self, leader: Size) -> Bounds { @bounds.get(leader) else unbounded }
+
+pub fn Marks.has_bounds(self) -> Bool { not @bounds.is_empty() }

@@ -1,5 +1,6 @@
 // Gives each set of tied entries that isn't frozen one position in the free vector.
 
+import ./bounds { Bounds, unbounded }
 import ./marks { Marks }
 
 // Where an entry's value is.
@@ -10,6 +11,8 @@ pub type Packing {
   pub readonly slots: List<Slot>,
   // For each free position, the offset of the first entry that has it.
   pub readonly leaders: List<Size>,
+  // One for each offset, unless nothing is bounded. Then it's empty, and costs no time or memory.
+  bounds: List<Bounds>,
 }
   claim is_numbered(@slots, @leaders)
 
@@ -45,7 +48,8 @@ pub fn Packing.new(marks: Marks, size: Size) -> Packing {
 
   var slots = List<Slot>(), leaders = List<Size>()
   slots.reserve(size)
-  for offset, leader in marks.leaders(size) {
+  entry_leaders = marks.leaders(size)
+  for offset, leader in entry_leaders {
     invariant slots.size == offset and is_numbered(slots, leaders)
     invariant every i in 0..offset {
       if slots[i] is :free(p) { leaders[p] == marks.leader(i) }
@@ -61,5 +65,20 @@ pub fn Packing.new(marks: Marks, size: Size) -> Packing {
     }
   }
 
-  Packing { slots, leaders }
+  bounds: List<Bounds> = if marks.has_bounds() {
+    entry_leaders.map(leader => marks.bounds_under(leader))
+  } else {
+    []
+  }
+
+  Packing { slots, leaders, bounds }
 }
+
+pub fn Packing.has_bounds(self) -> Bool { not @bounds.is_empty() }
+
+pub fn Packing.bounds_at(self, offset: Int) -> Bounds {
+  if @has_bounds() { @bounds[offset] } else { unbounded }
+}
+
+// The bounds that the entries at a free position share.
+pub fn Packing.free_bounds(self, position: Int) -> Bounds { @bounds_at(@leaders[position]) }

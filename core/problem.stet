@@ -1,8 +1,11 @@
 // The reasons why a call can be refused.
 
+import ./bounds { Bounds }
 import ./floats { is_same }
 
 pub data Entry { name: Text, value: F64 }
+
+pub data BoundedEntry { name: Text, bounds: Bounds }
 
 // Interpolation would print -0 as 0, and a message would then call two zeros different.
 fn Entry.value_text(self) -> Text {
@@ -37,6 +40,10 @@ pub type Problem =
   | tied(first: Entry, second: Entry)
   | different_shapes(first: Text, second: Text)
   | would_lose(loss: Loss)
+  | bad_ends(name: Text, lower: F64, upper: F64)
+  | no_overlap(entry: BoundedEntry, given: Bounds)
+  | excludes_frozen(entry: Entry, given: Bounds)
+  | out_of_bounds(entry: Entry, bounds: Bounds)
 
 Problem is Shown {
   fn text(self) -> Text {
@@ -56,6 +63,14 @@ Problem is Shown {
         "{a.name} and {b.name} are tied, so they can't be {a.value_text()} and {b.value_text()}"
       :different_shapes(a, b) => "can't tie {a} to {b}, which has another shape"
       :would_lose(loss) => "a value would be lost: {loss}"
+      :bad_ends(name, lower, upper) =>
+        "can't bound {name} from {lower} to {upper}, since an end is NaN or they're out of order"
+      :no_overlap(entry, given) =>
+        "can't bound {entry.name} {given}, since it's already bounded {entry.bounds}"
+      :excludes_frozen(entry, given) =>
+        "can't bound {entry.name} {given}, since it's frozen at {entry.value_text()}"
+      :out_of_bounds(entry, bounds) =>
+        "{entry.name} can't be {entry.value_text()}, since it's bounded {bounds}"
     }
   }
 }

@@ -1,7 +1,8 @@
 // Holds the values of a declaration's entries, and packs and unpacks the free ones.
 
-part carry
+part carry, ends
 
+import ./bounds { Bounds }
 import ./declaration { Declaration }
 import ./floats { is_same }
 import ./layout { Layout }

@@ -1,9 +1,5 @@
-import flatvec { Declaration, Problem, Vector, group, matrix, scalar, series }
-
-fn refusal(call: fn() fails Problem) -> Text {
-  call() catch problem { return "{problem}" }
-  "not refused"
-}
+import flatvec { Declaration, Vector, group, matrix, scalar, series }
+import ./samples { refusal }
 
 test "a refused declaration says which part is at fault, and why" {
   (part, message) = each(

@@ -1,6 +1,11 @@
 // Generated declarations, and a plain way to list their entries that does no sums with offsets.
 
-import flatvec { Part, array, groups }
+import flatvec { Part, Problem, array, groups }
+
+pub fn refusal(call: fn() fails Problem) -> Text {
+  call() catch problem { return "{problem}" }
+  "not refused"
+}
 
 // A few values, among them those that `==` gets wrong.
 pub type Level = one | two | zero | minus_zero | nan
