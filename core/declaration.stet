@@ -3,7 +3,7 @@
 import ./bounds { Bounds }
 import ./floats { is_same }
 import ./layout { Layout, Part, are_acceptable }
-import ./marks { Marks, Pairs }
+import ./marks { Limit, Marks, Pairs }
 import ./problem { BoundedEntry, Entry, Problem, check_size }
 
 // A vector's parts, and which of their entries are tied, frozen or bounded.
@@ -39,7 +39,8 @@ spec fn Declaration.is_frozen_entry(self, offset: Int, entry: Entry) -> Bool {
 }
 
 // Makes two entries share a value, along with all that's already tied to either. If one is frozen,
-// they all are. It's refused if they're frozen at different values.
+// they all are, and they share the overlap of their bounds. It's refused if they're frozen at
+// different values, their bounds don't overlap, or one is frozen outside the other's bounds.
 pub fn Declaration.tie(edit self, first: Str, second: Str) fails Problem {
   spec before = old @marks
 
@@ -61,16 +62,26 @@ pub fn Declaration.tie(edit self, first: Str, second: Str) fails Problem {
 
   a = @layout.offset_of(first)
   b = @layout.offset_of(second)
-  @marks.tie(a, b) catch clash {
-    fail :frozen_apart(
-      Entry { name: first, value: clash.first },
-      Entry { name: second, value: clash.second },
+  @marks.tie(a, b) catch clash { fail tie_refusal(first, clash.first, second, clash.second) }
+}
+
+fn tie_refusal(first: Str, first_limit: Limit, second: Str, second_limit: Limit) -> Problem {
+  match (first_limit, second_limit) {
+    (:frozen(a), :frozen(b)) =>
+      :frozen_apart(Entry { name: first, value: a }, Entry { name: second, value: b })
+    (:bounded(a), :bounded(b)) => :bounded_apart(
+      BoundedEntry { name: first, bounds: a },
+      BoundedEntry { name: second, bounds: b },
     )
+    (:frozen(value), :bounded(bounds)) =>
+      :frozen_outside(Entry { name: first, value }, BoundedEntry { name: second, bounds })
+    (:bounded(bounds), :frozen(value)) =>
+      :frozen_outside(Entry { name: second, value }, BoundedEntry { name: first, bounds })
   }
 }
 
 // Ties each entry of an array, a row or a group to its counterpart in another of the same shape. If
-// that would join two entries that are frozen at different values, the refusal names those two, and
+// that would join two entries whose frozen values or bounds clash, the refusal names those two, and
 // no tie is made.
 pub fn Declaration.tie_parts(edit self, first: Str, second: Str) fails Problem {
   spec before = old @marks
@@ -139,15 +150,9 @@ pub fn Declaration.tie_parts(edit self, first: Str, second: Str) fails Problem {
     prove entries[i] == pairs.a + i and entries[a.size + i] == pairs.b + i
     trial.tie(i, a.size + i) catch clash {
       prove before.clashes_at(pairs, i)
-      source_a = entries[@marks.frozen_source(edit trial, entries, i)]
-      source_b = entries[@marks.frozen_source(edit trial, entries, a.size + i)]
-      entry_a = @layout.entry(source_a, clash.first)
-      entry_b = @layout.entry(source_b, clash.second)
-      prove source_a < @layout.size and (old self).is_frozen_entry(source_a, entry_a)
-      prove source_b < @layout.size and (old self).is_frozen_entry(source_b, entry_b)
-      prove (old self).would_freeze(entry_a, pairs.a + i, pairs.first(i))
-      prove (old self).would_freeze(entry_b, pairs.b + i, pairs.first(i))
-      fail :frozen_apart(entry_a, entry_b)
+      (source_a, limit_a) = @marks.source(edit trial, entries, i, clash.first, clash.second)
+      (source_b, limit_b) = @marks.source(edit trial, entries, a.size + i, clash.second, limit_a)
+      fail tie_refusal(@layout.entry_name(source_a), limit_a, @layout.entry_name(source_b), limit_b)
     }
   }
 

@@ -10,8 +10,18 @@ import ./floats { is_same }
 // the leader, so a set can't be partly frozen or partly bounded.
 pub type Marks { ties: UnionFind, frozen: Map<Size, F64>, bounds: Map<Size, Bounds> }
 
-// The values at which two entries are frozen.
-pub data Clash { first: F64, second: F64 }
+// What may keep an entry from sharing another's value.
+pub type Limit = frozen(value: F64) | bounded(bounds: Bounds)
+
+// The limits of two entries, which no one value can keep.
+pub data Clash { first: Limit, second: Limit }
+
+fn Limit.fits(self, bounds: Bounds) -> Bool {
+  match self {
+    :frozen(value) => bounds.contains(value)
+    :bounded(own) => bounds.meets(own)
+  }
+}
 
 pub spec fn Marks.leader(self, entry: Int) -> Int { @ties.smallest_in_set(entry) }
 
@@ -21,6 +31,17 @@ pub spec fn Marks.frozen_at(self, entry: Int) -> F64? { @frozen.get(@leader(entr
 
 pub spec fn Marks.are_frozen_apart(self, a: Int, b: Int) -> Bool {
   @frozen_at(a) is some(x) and @frozen_at(b) is some(y) and not identical(x, y)
+}
+
+pub spec fn Marks.bounds_at(self, entry: Int) -> Bounds {
+  @bounds.get(@leader(entry)) else unbounded
+}
+
+pub spec fn Marks.has_limit(self, entry: Int, limit: Limit) -> Bool {
+  match limit {
+    :frozen(value) => identical(@frozen_at(entry), some(value))
+    :bounded(bounds) => identical(@bounds_at(entry), bounds)
+  }
 }
 
 pub spec fn Marks.is_blank(self) -> Bool {
@@ -133,19 +154,39 @@ pub fn Marks.tie(edit self, a: Size, b: Size) fails Clash {
   claim fails == (old self).are_frozen_apart(a, b)
   claim if succeeds { @adds_tie(old self, a, b) } else { @means_the_same(old self) }
   claim @keeps_frozen_values(old self)
-  claim if fails clash {
-    identical(@frozen_at(a), some(clash.first)) and identical(@frozen_at(b), some(clash.second))
-  }
+  claim if fails clash { @has_limit(a, clash.first) and @has_limit(b, clash.second) }
 
   leader_a = @ties.find(a)
   leader_b = @ties.find(b)
   if @frozen.get(leader_a) is some(first) and @frozen.get(leader_b) is some(second) {
-    if not is_same(first, second) { fail Clash { first, second } }
+    if not is_same(first, second) {
+      fail Clash { first: :frozen(first), second: :frozen(second) }
+    }
   }
 
+  if @has_bounds() { @share_bounds(leader_a, leader_b) }
   _ = @ties.union(a, b)
   if @frozen.swap_remove(max(leader_a, leader_b)) is some(value) {
     @frozen[min(leader_a, leader_b)] = value
+  }
+}
+
+// Puts the overlap of two leaders' bounds under the one that will lead them both.
+fn Marks.share_bounds(edit self, leader_a: Size, leader_b: Size) fails Clash {
+  bounds_a = @bounds_under(leader_a)
+  bounds_b = @bounds_under(leader_b)
+  shared = bounds_a.overlap(bounds_b)
+    else fail Clash { first: :bounded(bounds_a), second: :bounded(bounds_b) }
+  if @frozen.get(leader_a) is some(value) and not bounds_b.contains(value) {
+    fail Clash { first: :frozen(value), second: :bounded(bounds_b) }
+  }
+
+  if @frozen.get(leader_b) is some(value) and not bounds_a.contains(value) {
+    fail Clash { first: :bounded(bounds_a), second: :frozen(value) }
+  }
+
+  if @bounds.swap_remove(max(leader_a, leader_b)) is not none {
+    @bounds[min(leader_a, leader_b)] = shared
   }
 }
 
@@ -219,6 +260,7 @@ pub fn Marks.excerpt(edit self, entries: [Size]) -> Marks {
     first = first_places.get_or_insert(leader, place)
     _ = excerpt.ties.union(first, place)
     if @frozen.get(leader) is some(value) { excerpt.frozen[first] = value }
+    if @bounds.get(leader) is some(bounds) { excerpt.bounds[first] = bounds }
   }
 
   excerpt
@@ -236,9 +278,27 @@ pub spec fn Marks.spreads(self, marks: Marks, entries: [Size]) -> Bool {
   }
 }
 
+// Traces a limit of a place in an excerpt, which clashes with another limit, to an entry that has
+// one of its own that clashes too. Returns that entry and its limit.
+pub fn Marks.source(
+  edit self,
+  edit trial: Marks,
+  entries: [Size],
+  place: Size,
+  limit: Limit,
+  other: Limit,
+) -> (Size, Limit) {
+  if limit is :frozen(_) {
+    return (entries[@frozen_source(edit trial, entries, place)], limit)
+  }
+
+  entry = entries[@bounds_source(edit trial, entries, place, other)]
+  (entry, :bounded(@find_bounds(entry)))
+}
+
 // A place in an excerpt may be frozen only by the ties that were tried there. This returns a place
 // in its chain whose entry really is frozen, which is the same place if possible.
-pub fn Marks.frozen_source(edit self, edit trial: Marks, entries: [Size], place: Size) -> Size {
+fn Marks.frozen_source(edit self, edit trial: Marks, entries: [Size], place: Size) -> Size {
   proved require place < entries.size and trial.frozen_at(place) is not none
   proved require trial.spreads(self, entries)
 
@@ -261,6 +321,24 @@ pub fn Marks.frozen_source(edit self, edit trial: Marks, entries: [Size], place:
   // The search can't come up empty.
   prove false
   panic("a frozen value comes from a frozen entry")
+}
+
+// Like frozen_source, for bounds that a limit doesn't fit. Each end of an overlap is an end of one
+// entry's bounds, so one entry is enough to rule the limit out.
+fn Marks.bounds_source(
+  edit self,
+  edit trial: Marks,
+  entries: [Size],
+  place: Size,
+  limit: Limit,
+) -> Size {
+  if not limit.fits(@find_bounds(entries[place])) { return place }
+  leader = trial.find_leader(place)
+  for other, entry in entries {
+    if trial.find_leader(other) == leader and not limit.fits(@find_bounds(entry)) { return other }
+  }
+
+  panic("each end comes from a bounded entry")
 }
 
 pub fn Marks.find_leader(edit self, entry: Size) -> Size {

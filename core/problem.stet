@@ -44,6 +44,8 @@ pub type Problem =
   | no_overlap(entry: BoundedEntry, given: Bounds)
   | excludes_frozen(entry: Entry, given: Bounds)
   | out_of_bounds(entry: Entry, bounds: Bounds)
+  | bounded_apart(first: BoundedEntry, second: BoundedEntry)
+  | frozen_outside(frozen: Entry, bounded: BoundedEntry)
 
 Problem is Shown {
   fn text(self) -> Text {
@@ -71,6 +73,10 @@ Problem is Shown {
         "can't bound {entry.name} {given}, since it's frozen at {entry.value_text()}"
       :out_of_bounds(entry, bounds) =>
         "{entry.name} can't be {entry.value_text()}, since it's bounded {bounds}"
+      :bounded_apart(a, b) =>
+        "can't tie {a.name}, bounded {a.bounds}, to {b.name}, bounded {b.bounds}"
+      :frozen_outside(a, b) =>
+        "can't tie {a.name}, frozen at {a.value_text()}, to {b.name}, bounded {b.bounds}"
     }
   }
 }

@@ -91,3 +91,60 @@ test "an entry that's frozen at NaN can't have bounds, unless they leave out not
   expect declared.bound("w", 0.0, infinity) fails :excludes_frozen(_, _)
   declared.bound("w", -infinity, infinity)
 }
+
+test "tied entries share the overlap of their bounds, and lose it together" {
+  var declared = scalars(["a", "b", "c"])
+  declared.bound("a", 0.0, 5.0)
+  declared.bound("b", 2.0, 9.0)
+  declared.bound("c", 6.0, 8.0)
+  declared.tie("a", "b")
+  expect refusal(() => declared.tie("c", "b"))
+    == "can't tie c, bounded from 6 to 8, to b, bounded from 2 to 5"
+  apart = Vector.new(declared)
+  expect apart.lower_ends() == [2.0, 6.0] and apart.upper_ends() == [5.0, 8.0]
+  expect apart.bounds_of("b") == Bounds { lower: 2.0, upper: 5.0 }
+
+  declared.unbound("a")
+  declared.tie("c", "b")
+  joined = Vector.new(declared)
+  expect joined.lower_ends() == [6.0] and joined.upper_ends() == [8.0]
+}
+
+test "a tie can't freeze an entry outside its bounds" {
+  (first, second) = each(("a", "b"), ("b", "a"))
+  var declared = scalars(["a", "b"])
+  declared.bound("a", 0.0, 1.0)
+  declared.freeze("b", 2.0)
+  expect refusal(() => declared.tie(first, second))
+    == "can't tie b, frozen at 2, to a, bounded from 0 to 1"
+  expect Vector.new(declared).free_names() == ["a"]
+}
+
+test "entries that are frozen apart are refused for that, whatever their bounds" {
+  var declared = sample()
+  declared.freeze("x[1]", 0.0)
+  declared.freeze("k", 5.0)
+  expect declared.tie("x[1]", "k") fails :frozen_apart(_, _)
+}
+
+test "a clash of bounds that only the earlier pairs cause leaves nothing tied" {
+  var declared = Declaration.new([series("p", 2), series("q", 2)])
+  declared.bound("p[0]", 0.0, 1.0)
+  declared.bound("p[1]", 2.0, 3.0)
+  declared.tie("q[0]", "q[1]")
+  expect refusal(() => declared.tie_parts("p", "q"))
+    == "can't tie p[1], bounded from 2 to 3, to p[0], bounded from 0 to 1"
+  expect Vector.new(declared).lower_ends() == [0.0, 2.0, -infinity]
+}
+
+test "a refused tie of parts names the entry whose end is in the way" {
+  var declared = Declaration.new([series("p", 3), series("q", 3)])
+  declared.bound("p[0]", 0.0, 9.0)
+  declared.bound("p[1]", -9.0, 5.0)
+  declared.tie("q[0]", "q[1]")
+  declared.tie("q[1]", "q[2]")
+  (value, culprit) = each((-1.0, "p[0], bounded from 0 to 9"), (6.0, "p[1], bounded from -9 to 5"))
+  declared.freeze("p[2]", value)
+  expect refusal(() => declared.tie_parts("q", "p"))
+    == "can't tie p[2], frozen at {value}, to {culprit}"
+}
