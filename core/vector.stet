@@ -15,8 +15,9 @@ pub type Vector { pub readonly layout: Layout, packing: Packing, free: List<F64>
   claim @packing.slots.size == @layout.size
   claim @free.size == @packing.leaders.size
 
-// Makes a vector whose free entries all start at `fill`. Later changes to the declaration don't
-// affect it.
+// Makes a vector whose free entries start at `fill`, or at the nearest end if that's outside their
+// bounds. A bounded entry takes a fill of NaN as 0. Later changes to the declaration don't affect
+// it.
 pub fn Vector.new(declared: Declaration, fill: F64 = 0.0) -> Vector {
   spec size = declared.layout.size
 
@@ -35,8 +36,22 @@ pub fn Vector.new(declared: Declaration, fill: F64 = 0.0) -> Vector {
   }
 
   packing = Packing.new(declared.marks, declared.layout.size)
-  free = List.filled(packing.leaders.size, fill)
+  var free = List.filled(packing.leaders.size, fill)
+  if packing.has_bounds() {
+    for position in 0..free.size {
+      free[position] = start_value(packing.free_bounds(position), fill)
+    }
+  }
+
   Vector { layout: declared.layout, packing, free }
+}
+
+fn start_value(bounds: Bounds, fill: F64) -> F64 {
+  if bounds.contains(fill) {
+    fill
+  } else {
+    bounds.nearest(if fill.is_nan() { 0.0 } else { fill })
+  }
 }
 
 // The two have the same entries, ties and frozen values.
@@ -57,7 +72,8 @@ pub fn Vector.pack(self) -> List<F64> {
   @free
 }
 
-// Gives every free entry its value from a solver's vector.
+// Gives every free entry its value from a solver's vector. If any is outside its bounds, the
+// refusal names the first.
 pub fn Vector.unpack(edit self, free: [F64]) fails Problem {
   claim fails == (free.size != (old self).free_size())
   claim if fails { identical(self, old self) }
@@ -70,8 +86,18 @@ pub fn Vector.unpack(edit self, free: [F64]) fails Problem {
   }
 
   check_size(free, @free.size)
+  if @packing.has_bounds() { @check_bounds(free) }
   @free.clear()
   @free.extend(free)
+}
+
+fn Vector.check_bounds(self, free: [F64]) fails Problem {
+  for position, value in free {
+    bounds = @packing.free_bounds(position)
+    if not bounds.contains(value) {
+      fail :out_of_bounds(@layout.entry(@packing.leaders[position], value), bounds)
+    }
+  }
 }
 
 // Turns a gradient that has a number for each offset into the one that a solver needs. A free value
@@ -157,7 +183,8 @@ pub fn Vector.get_part(self, name: Str) -> List<F64> fails Problem {
   List.filled_by(span.size(), i => @value(span.start + i))
 }
 
-// Sets one entry, and so all that's tied to it. It's refused if that would change a frozen value.
+// Sets one entry, and so all that's tied to it. It's refused if that would change a frozen value,
+// or if the value is outside the entry's bounds.
 pub fn Vector.set(edit self, name: Str, value: F64) fails Problem {
   claim if fails { identical(self, old self) }
   claim if @layout.offset_of(name) returns offset {
@@ -174,7 +201,8 @@ pub fn Vector.set(edit self, name: Str, value: F64) fails Problem {
 }
 
 // Sets the entries of an array, a row or a group, and so all that's tied to them. It's refused if
-// that would change a frozen value, or give tied entries different ones.
+// that would change a frozen value, put one outside its bounds, or give tied entries different
+// ones.
 pub fn Vector.set_part(edit self, name: Str, values: [F64]) fails Problem {
   claim if fails { identical(self, old self) }
   claim if @layout.span_of(name) returns span {
@@ -240,6 +268,11 @@ fn Vector.check_write(self, start: Size, values: [F64]) fails Problem {
     match @packing.slots[start + i] {
       :frozen(held) => if not is_same(held, value) { fail :frozen(@layout.entry(start + i, held)) }
       :free(position) => {
+        bounds = @packing.bounds_at(start + i)
+        if not bounds.contains(value) {
+          fail :out_of_bounds(@layout.entry(start + i, value), bounds)
+        }
+
         first = first_writes.get_or_insert(position, i)
         if not is_same(values[first], value) {
           fail :tied(@layout.entry(start + first, values[first]), @layout.entry(start + i, value))

@@ -12,6 +12,8 @@ fn sample() -> Declaration {
   declared
 }
 
+fn bits(values: [F64]) -> List<u64> { values.map(value => value.bits()) }
+
 fn scalars(names: [Str]) -> Declaration { Declaration.new(names.map(name => scalar(name))) }
 
 fn peaks() -> Declaration {
@@ -147,4 +149,48 @@ test "a refused tie of parts names the entry whose end is in the way" {
   declared.freeze("p[2]", value)
   expect refusal(() => declared.tie_parts("q", "p"))
     == "can't tie p[2], frozen at {value}, to {culprit}"
+}
+
+test "a free entry starts at the fill, or at the nearest end" {
+  expect Vector.new(sample(), 0.0).pack() == [0.0, 0.0, 0.0, 1.0, 0.0]
+  expect Vector.new(sample(), 7.0).pack() == [7.0, 4.0, 7.0, 7.0, 7.0]
+  expect bits(Vector.new(sample(), nan).pack()) == bits([0.0, 0.0, 0.0, 1.0, nan])
+  expect bits(Vector.new(sample(), -0.0).pack()) == bits([-0.0, -0.0, -0.0, 1.0, -0.0])
+}
+
+test "equal ends don't freeze an entry" {
+  var declared = peaks()
+  declared.bound("peaks[1]", 1.0, 1.0)
+  expect Vector.new(declared).pack() == [0.0, 0.0, 1.0, 1.0]
+}
+
+test "values within their bounds are unpacked just as they are, and the first outside is refused" {
+  var vector = Vector.new(sample())
+  free = [10.0, 2.0, -0.0, 1.0, nan]
+  vector.unpack(free)
+  expect bits(vector.pack()) == bits(free)
+
+  expect refusal(() => vector.unpack([1.0, 5.0, 11.0, 1.0, 0.0]))
+    == "x[1] can't be 5, since it's bounded from 0 to 4"
+  expect refusal(() => vector.set("k", nan))
+    == "k can't be NaN, since it's bounded from 1 to Infinity"
+  expect vector.unpack([nan, 0.0, 0.0, 1.0, 0.0]) fails :out_of_bounds(_, _)
+  expect vector.unpack([-1.0]) fails :wrong_size(5, 1)
+  expect bits(vector.pack()) == bits(free)
+}
+
+test "a refused unpack names the position, and a refused set names the entry that was set" {
+  var declared = sample()
+  declared.freeze("x[0]", 1.0)
+  declared.tie("w", "x[1]")
+  var vector = Vector.new(declared)
+  expect refusal(() => vector.unpack([5.0, 0.0, 1.0]))
+    == "x[1] can't be 5, since it's bounded from 0 to 4"
+  expect refusal(() => vector.set("w", 5.0)) == "w can't be 5, since it's bounded from 0 to 4"
+  expect refusal(() => vector.set_values([1.0, 2.0, 3.0, 4.0, 5.0]))
+    == "w can't be 5, since it's bounded from 0 to 4"
+  expect refusal(() => vector.set_part("x", [1.0, 2.0, 11.0]))
+    == "x[2] can't be 11, since it's bounded from 0 to 10"
+  expect refusal(() => vector.set("x[0]", 11.0)) == "x[0] is frozen at 1"
+  expect vector.values() == [1.0, 0.0, 0.0, 1.0, 0.0]
 }
