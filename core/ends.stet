@@ -16,3 +16,24 @@ pub fn Vector.lower_ends(self) -> List<F64> {
 pub fn Vector.upper_ends(self) -> List<F64> {
   List.filled_by(@free.size, position => @packing.free_bounds(position).upper)
 }
+
+// For a solver that knows nothing of bounds, returns its vector with each value that's outside
+// moved to the nearest end. A NaN is near neither, so it stays, and `unpack` may still refuse it.
+pub fn Vector.clamped(self, free: [F64]) -> List<F64> fails Problem {
+  check_size(free, @free.size)
+  List.filled_by(free.size, position => @packing.free_bounds(position).nearest(free[position]))
+}
+
+// Names the free positions whose value equals a finite end, in order. A fit that stops there was
+// probably held back by the bounds, and shouldn't be trusted.
+pub fn Vector.free_names_at_ends(self) -> List<Text> {
+  var names = List<Text>()
+  for position, value in @free {
+    bounds = @packing.free_bounds(position)
+    if value.is_finite() and (value == bounds.lower or value == bounds.upper) {
+      names.push(@layout.entry_name(@packing.leaders[position]))
+    }
+  }
+
+  names
+}

@@ -194,3 +194,28 @@ test "a refused unpack names the position, and a refused set names the entry tha
   expect refusal(() => vector.set("x[0]", 11.0)) == "x[0] is frozen at 1"
   expect vector.values() == [1.0, 0.0, 0.0, 1.0, 0.0]
 }
+
+test "a solver's vector is moved within bounds, and then unpacks" {
+  var vector = Vector.new(sample())
+  moved = vector.clamped([1.0, 5.0, 11.0, 1.0, 0.0])
+  expect moved == [1.0, 4.0, 10.0, 1.0, 0.0]
+  vector.unpack(moved)
+  expect bits(vector.clamped([-infinity, -0.0, nan, infinity, nan]))
+    == bits([0.0, -0.0, nan, infinity, nan])
+  expect vector.clamped(List.filled(each(0, 4, 6), 1.0)) fails :wrong_size(5, _)
+}
+
+test "the positions that are at a finite end are listed in order" {
+  var vector = Vector.new(sample())
+  vector.unpack([10.0, 2.0, -0.0, 1.0, nan])
+  expect vector.free_names_at_ends() == ["x[0]", "x[2]", "k"]
+  vector.unpack([1.0, 2.0, 3.0, infinity, -infinity])
+  expect vector.free_names_at_ends().is_empty()
+}
+
+test "tied entries at an end are listed once, and frozen ones not at all" {
+  var declared = sample()
+  declared.freeze("x[0]", 0.0)
+  declared.tie("w", "x[2]")
+  expect Vector.new(declared).free_names_at_ends() == ["x[1]", "x[2]", "k"]
+}
