@@ -35,6 +35,7 @@ pub fn Vector.carry_from(edit self, earlier: Vector) fails Problem {
 
 // Like carry_from, but it carries what it can, and returns what was lost. A frozen entry keeps its
 // frozen value, and entries that are now tied take the value that came first in the earlier vector.
+// A value outside its bounds is moved to the nearest end, or if it's NaN, isn't carried.
 pub fn Vector.carry_from_lossy(edit self, earlier: Vector) -> List<Loss> {
   claim @is_declared_like(old self)
   claim if earlier.layout.offsets_in(@layout) returns targets {
@@ -68,6 +69,9 @@ fn Vector.take_values(edit self, earlier: Vector, targets: [Size?]) {
 
   claim @is_declared_like(old self) and @is_carried(old self, earlier, targets)
 
+  // A NaN that can't be carried has to undo what the later values for its position wrote.
+  had: List<F64> = if @packing.has_bounds() { @free } else { [] }
+
   // Going backward leaves tied entries with the first of their values.
   for offset, target in reverse targets {
     invariant every position in 0..@free.size {
@@ -79,7 +83,13 @@ fn Vector.take_values(edit self, earlier: Vector, targets: [Size?]) {
     }
 
     if target is some(own) and @position_at(own) is some(position) {
-      @free[position] = earlier.value(offset)
+      value = earlier.value(offset)
+      bounds = @packing.bounds_at(own)
+      @free[position] = if value.is_nan() and not bounds.contains(value) {
+        had[position]
+      } else {
+        bounds.nearest(value)
+      }
     }
   }
 }
@@ -107,7 +117,8 @@ fn Vector.losses(self, earlier: Vector, targets: [Size?]) -> List<Loss> {
 fn Vector.cause_of_loss(self, target: Size?, value: F64) -> Cause? {
   offset = target else return :removed
   if is_same(@value(offset), value) { return none }
-  if @position_at(offset) is none { :frozen } else { :tied }
+  if @position_at(offset) is none { return :frozen }
+  if @packing.bounds_at(offset).contains(value) { :tied } else { :out_of_bounds }
 }
 
 // Some entry has this name and this value.
@@ -124,7 +135,12 @@ spec fn Vector.reports(self, losses: [Loss], earlier: Vector, targets: [Size?]) 
       and match losses[k].cause {
         :removed => targets[i] is none
         :frozen => targets[i] is some(offset) and @position_at(offset) is none
-        :tied => targets[i] is some(offset) and @position_at(offset) is not none
+        :tied => targets[i] is some(offset)
+          and @position_at(offset) is not none
+          and @packing.bounds_at(offset).contains(earlier.value(i))
+        :out_of_bounds => targets[i] is some(offset)
+          and @position_at(offset) is not none
+          and not @packing.bounds_at(offset).contains(earlier.value(i))
       }
   }
 }

@@ -19,6 +19,7 @@ pub table Cause | phrase: Str {
   removed       | "is no longer declared"
   frozen        | "is now frozen at another value"
   tied          | "is now tied to an entry with another value"
+  out_of_bounds | "is now out of bounds"
 }
 
 pub Loss is Shown {

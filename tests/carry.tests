@@ -1,5 +1,5 @@
 import flatvec { Cause, Declaration, Entry, Loss, Part, Vector, group, matrix, scalar, series }
-import ./samples { Level, Sample, names_of, parts_of }
+import ./samples { End, Level, Sample, is_within, names_of, parts_of }
 
 // A vector whose values are 1, 2, 3 and so on.
 fn counting(parts: [Part]) -> Vector {
@@ -54,6 +54,57 @@ test "a loss is refused, or else reported with its cause" {
   ]
 }
 
+fn holding(parts: [Part], values: [F64]) -> Vector {
+  var vector = Vector.new(Declaration.new(parts))
+  vector.unpack(values)
+  vector
+}
+
+test "a value outside its bounds is refused, or else moved to the nearest end and reported" {
+  parts = ["a", "b", "c", "d"].map(name => scalar(name))
+  earlier = holding(parts, [7.0, 3.0, -1.0, 2.0])
+  var declared = Declaration.new(parts)
+  declared.tie("a", "b")
+  declared.bound("b", 0.0, 5.0)
+  declared.bound("c", 0.0, F64.infinity())
+  var later = Vector.new(declared)
+  expect later.carry_from(earlier) fails :would_lose(Loss {
+    entry: Entry { name: "a", .. },
+    cause: :out_of_bounds,
+  })
+
+  expect later.values() == [0.0; 4]
+
+  losses = later.carry_from_lossy(earlier)
+  expect later.values() == [5.0, 5.0, 0.0, 2.0]
+  expect losses.map(loss => "{loss}") == [
+    "a was 7, and is now out of bounds",
+    "b was 3, and is now tied to an entry with another value",
+    "c was -1, and is now out of bounds",
+  ]
+}
+
+test "a bounded position whose first value is NaN keeps what it had, and not its second value" {
+  parts = [series("x", 5)]
+  var declared = Declaration.new(parts)
+  declared.bound("x", 0.0, 5.0)
+  for i in 1..4 { declared.tie("x[0]", "x[{i}]") }
+  declared.freeze("x[4]", 1.0)
+  var later = Vector.new(declared, 2.0)
+  losses = later.carry_from_lossy(holding(parts, [F64.nan(), 3.0, 2.0, 9.0, 9.0]))
+  expect later.pack() == [2.0]
+  expect losses.map(loss => "{loss.entry.name} {loss.cause.name}")
+    == ["x[0] out_of_bounds", "x[1] tied", "x[3] out_of_bounds", "x[4] frozen"]
+}
+
+test "bounds aren't carried" {
+  var declared = Declaration.new([scalar("k")])
+  declared.bound("k", 1.0, 2.0)
+  var later = Vector.new(Declaration.new([scalar("k")]))
+  later.carry_from(Vector.new(declared))
+  expect later.pack() == [1.0] and later.upper_ends() == [F64.infinity()]
+}
+
 test "an entry isn't carried into an array or a group that has taken its name" {
   var later = Vector.new(Declaration.new([each(series("k", 1), group("k", [scalar("k")]))]))
   expect later.carry_from(counting([scalar("k")])) fails :would_lose(Loss { cause: :removed, .. })
@@ -71,9 +122,10 @@ test "every value stays with its name or is reported" (first: List<Sample>, seco
 
 // Entries are picked by a small number, so that the marks often meet.
 type Pick = Int where 0 <= it < 8
-type Mark = tie(Pick, Pick) | freeze(Pick, Level)
+type Mark = tie(Pick, Pick) | freeze(Pick, Level) | bound(Pick, End, End)
 
-// A vector with whichever of the marks aren't refused, whose free values run through the levels.
+// A vector with whichever of the marks aren't refused, whose free values run through the levels
+// wherever their bounds allow.
 fn marked(parts: [Part], marks: [Mark], levels: [Level; 5]) -> Vector {
   names = names_of(parts)
   var declared = Declaration.new(parts)
@@ -81,11 +133,27 @@ fn marked(parts: [Part], marks: [Mark], levels: [Level; 5]) -> Vector {
     match mark {
       :tie(a, b) => if max(a, b) < names.size { declared.tie(names[a], names[b]) }
       :freeze(a, level) => if a < names.size { declared.freeze(names[a], level.value()) }
-    } catch :frozen_apart(_, _) | :frozen(_) {}
+      :bound(a, lower, upper) => if a < names.size {
+        declared.bound(
+          names[a],
+          min(lower.value(), upper.value()),
+          max(lower.value(), upper.value()),
+        )
+      }
+    } catch :frozen_apart(_, _)
+      | :frozen(_)
+      | :no_overlap(_, _)
+      | :excludes_frozen(_, _)
+      | :out_of_bounds(_, _)
+      | :bounded_apart(_, _)
+      | :frozen_outside(_, _) {}
   }
 
   var vector = Vector.new(declared)
-  vector.unpack(List.filled_by(vector.free_size(), i => levels[i % levels.size].value()))
+  for i, name in vector.free_names() {
+    vector.set(name, levels[i % levels.size].value()) catch :out_of_bounds(_, _) {}
+  }
+
   vector
 }
 
@@ -101,11 +169,24 @@ fn carry_by_hand(edit later: Vector, later_names: [Text], entries: [Entry]) -> L
     }
 
     position = later.position_of(entry.name)
+    bounds = later.bounds_of(entry.name)
+    is_outside = not is_within(entry.value, bounds.lower, bounds.upper)
     if position is some(at) and not taken.has(at) {
       taken.add(at)
-      later.set(entry.name, entry.value)
-    } else if later.get(entry.name).bits() != entry.value.bits() {
-      cause: Cause = if position is none { :frozen } else { :tied }
+      if not is_outside { later.set(entry.name, entry.value) }
+      if entry.value < bounds.lower { later.set(entry.name, bounds.lower) }
+      if entry.value > bounds.upper { later.set(entry.name, bounds.upper) }
+    }
+
+    if later.get(entry.name).bits() != entry.value.bits() {
+      cause: Cause = if position is none {
+        :frozen
+      } else if is_outside {
+        :out_of_bounds
+      } else {
+        :tied
+      }
+
       losses.push(Loss { entry, cause })
     }
   }
@@ -113,7 +194,7 @@ fn carry_by_hand(edit later: Vector, later_names: [Text], entries: [Entry]) -> L
   losses
 }
 
-test "a carry between tied and frozen vectors agrees with one made by hand" (
+test "a carry between tied, frozen and bounded vectors agrees with one made by hand" (
   samples: [List<Sample>; 2],
   marks: [List<Mark>; 2],
   levels: [[Level; 5]; 2],

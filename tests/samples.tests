@@ -18,6 +18,24 @@ pub table Level.value(self) -> F64 {
   :nan        => 0.0 / 0.0
 }
 
+// Ends of bounds, which fall on the levels and between them.
+pub type End = minus_infinity | minus_zero | zero | one | one_and_a_half | two | infinity
+
+pub table End.value(self) -> F64 {
+  :minus_infinity => -F64.infinity()
+  :minus_zero     => -0.0
+  :zero           => 0.0
+  :one            => 1.0
+  :one_and_a_half => 1.5
+  :two            => 2.0
+  :infinity       => F64.infinity()
+}
+
+pub fn is_within(value: F64, lower: F64, upper: F64) -> Bool {
+  if value.is_nan() { return lower == -F64.infinity() and upper == F64.infinity() }
+  not (value < lower or value > upper)
+}
+
 // There are few names and lengths, so that two declarations often have entries in common.
 pub type Label = a | b | ab
 pub type Length = Int where 0 <= it <= 3
