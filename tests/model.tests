@@ -1,8 +1,8 @@
-// Compares the package with a plain model, which keeps each tie as it was made and follows chains
-// by searching.
+// Compares the package with a plain model, which keeps each tie and bound as it was made and
+// follows chains by searching.
 
-import flatvec { Declaration, Entry, Problem, Vector, matrix }
-import ./samples { Level }
+import flatvec { BoundedEntry, Bounds, Declaration, Entry, Problem, Vector, matrix }
+import ./samples { End, Level, is_within, refusal }
 
 const side = 3
 const entry_count = side * side
@@ -18,8 +18,16 @@ type Step =
   | freeze_row(Row, [Level; side])
   | thaw(Offset)
   | thaw_row(Row)
+  | bound(Offset, End, End)
+  | bound_row(Row, End, End)
+  | unbound(Offset)
+  | unbound_row(Row)
 
-data Model { ties: List<(Int, Int)> = [], frozen: List<Level?> = List.filled(entry_count, none) }
+data Model {
+  ties: List<(Int, Int)> = [],
+  frozen: List<Level?> = List.filled(entry_count, none),
+  given_bounds: List<(Int, Bounds)> = [],
+}
 
 fn Model.chain(self, offset: Int) -> Set<Int> {
   var found = Set.of([offset])
@@ -36,7 +44,28 @@ fn Model.mark(edit self, offset: Int, level: Level?) {
   for other in @chain(offset) { @frozen[other] = level }
 }
 
+// The overlap of all the bounds that were given to the entry's chain.
+fn Model.bounds(self, offset: Int) -> Bounds {
+  var lower = -F64.infinity(), upper = F64.infinity()
+  chain = @chain(offset)
+  for (other, given) in @given_bounds {
+    if chain.has(other) {
+      lower = max(lower, given.lower)
+      upper = min(upper, given.upper)
+    }
+  }
+
+  Bounds { lower, upper }
+}
+
+fn allows(bounds: Bounds, level: Level) -> Bool {
+  is_within(level.value(), bounds.lower, bounds.upper)
+}
+
+fn are_apart(a: Bounds, b: Bounds) -> Bool { max(a.lower, b.lower) > min(a.upper, b.upper) }
+
 fn Model.tie(edit self, firsts: [Int], seconds: [Int]) fails Problem {
+  before = copy self
   were_frozen = (firsts + seconds).filter(offset => @frozen[offset] is not none)
   for i, a in firsts {
     b = seconds[i]
@@ -44,9 +73,50 @@ fn Model.tie(edit self, firsts: [Int], seconds: [Int]) fails Problem {
       fail :frozen_apart(entry(@source(a, were_frozen), x), entry(@source(b, were_frozen), y))
     }
 
+    // The entries that may be named for an entry's bounds, with the bounds that they really have.
+    suspects = [a, b].map(offset => {
+      ([offset] + firsts + seconds)
+        .filter(other => @chain(offset).has(other))
+        .map(other => BoundedEntry { name: name(other), bounds: before.bounds(other) })
+    })
+
+    if are_apart(@bounds(a), @bounds(b)) {
+      one = suspects[0].filter(suspect => are_apart(suspect.bounds, @bounds(b)))[0]
+      other = suspects[1].filter(suspect => are_apart(suspect.bounds, one.bounds))[0]
+      fail :bounded_apart(one, other)
+    }
+
+    for k, offset in [b, a] {
+      level = @frozen[offset] else continue
+      if suspects[k].first_where(suspect => not allows(suspect.bounds, level)) is some(bounded) {
+        fail :frozen_outside(entry(@source(offset, were_frozen), level), bounded)
+      }
+    }
+
     @ties.push((a, b))
     @mark(a, @frozen[a] else @frozen[b])
   }
+}
+
+fn Model.bound(edit self, part_name: Str, offsets: [Int], lower: End, upper: End) fails Problem {
+  if lower.value() > upper.value() { fail :bad_ends(part_name, lower.value(), upper.value()) }
+  given = Bounds { lower: lower.value(), upper: upper.value() }
+  for offset in offsets {
+    if are_apart(@bounds(offset), given) {
+      fail :no_overlap(BoundedEntry { name: name(offset), bounds: @bounds(offset) }, given)
+    }
+
+    if @frozen[offset] is some(held) and not allows(given, held) {
+      fail :excludes_frozen(entry(offset, held), given)
+    }
+  }
+
+  for offset in offsets { @given_bounds.push((offset, given)) }
+}
+
+fn Model.unbound(edit self, offset: Int) {
+  chain = @chain(offset)
+  @given_bounds.retain(((other, _)) => not chain.has(other))
 }
 
 fn Model.source(self, offset: Int, were_frozen: [Int]) -> Int {
@@ -57,6 +127,10 @@ fn Model.source(self, offset: Int, were_frozen: [Int]) -> Int {
 fn Model.freeze(edit self, start: Int, levels: [Level]) fails Problem {
   for i, level in levels {
     if @frozen[start + i] is some(held) and held != level { fail :frozen(entry(start + i, held)) }
+    if not allows(@bounds(start + i), level) {
+      fail :out_of_bounds(entry(start + i, level), @bounds(start + i))
+    }
+
     for k in 0..i {
       if @chain(start + k).has(start + i) and levels[k] != level {
         fail :tied(entry(start + k, levels[k]), entry(start + i, level))
@@ -76,6 +150,10 @@ fn Model.after(self, step: Step) -> Model fails Problem {
     :freeze_row(row, levels) => next.freeze(side * row, levels)
     :thaw(offset) => next.mark(offset, none)
     :thaw_row(row) => for i in 0..side { next.mark(side * row + i, none) }
+    :bound(offset, lower, upper) => next.bound(name(offset), [offset], lower, upper)
+    :bound_row(row, lower, upper) => next.bound("m[{row}]", offsets_in(row), lower, upper)
+    :unbound(offset) => next.unbound(offset)
+    :unbound_row(row) => for offset in offsets_in(row) { next.unbound(offset) }
   }
 
   next
@@ -95,6 +173,10 @@ fn apply(edit declared: Declaration, step: Step) fails Problem {
     :freeze_row(row, levels) => declared.freeze_part("m[{row}]", levels.map(each => each.value()))
     :thaw(offset) => declared.thaw(name(offset))
     :thaw_row(row) => declared.thaw("m[{row}]")
+    :bound(offset, lower, upper) => declared.bound(name(offset), lower.value(), upper.value())
+    :bound_row(row, lower, upper) => declared.bound("m[{row}]", lower.value(), upper.value())
+    :unbound(offset) => declared.unbound(name(offset))
+    :unbound_row(row) => declared.unbound("m[{row}]")
   }
 }
 
@@ -112,7 +194,18 @@ fn compare(declared: Declaration, model: Model) {
   expect vector.pack_gradient(gradient)
     == leaders.map(leader => F64(model.chain(leader).keys().sum(offset => 1 << offset)))
 
-  free = leaders.map(offset => F64(100 + offset))
+  for offset in 0..entry_count {
+    actual = vector.bounds_of(name(offset))
+    expect actual.lower.bits() == model.bounds(offset).lower.bits()
+    expect actual.upper.bits() == model.bounds(offset).upper.bits()
+  }
+
+  expect vector.lower_ends() == leaders.map(offset => model.bounds(offset).lower)
+  expect vector.upper_ends() == leaders.map(offset => model.bounds(offset).upper)
+
+  free = leaders.map(
+    offset => F64(100 + offset).clamp(model.bounds(offset).lower, model.bounds(offset).upper)
+  )
   vector.unpack(free)
   expect vector.pack() == free
   for offset, value in vector.values() {
@@ -123,18 +216,18 @@ fn compare(declared: Declaration, model: Model) {
   }
 }
 
-test "any run of ties, freezes and thaws agrees with the model" (steps: List<Step>) {
+test "any run of ties, freezes, thaws and bounds agrees with the model" (steps: List<Step>) {
   var declared = Declaration.new([matrix("m", side, side)]), model = Model {}
   for step in steps {
     // Refusals are compared as text, since `==` can't tell 0 from -0, or match a NaN.
-    var refusal = "", expected = ""
-    apply(edit declared, step) catch problem { refusal = "{problem}" }
+    var actual = "", expected = ""
+    apply(edit declared, step) catch problem { actual = "{problem}" }
     model = model.after(step) catch problem {
       expected = "{problem}"
       model
     }
 
-    expect refusal == expected
+    expect actual == expected
     compare(declared, model)
   }
 }
@@ -144,7 +237,7 @@ test "an entry that a refusal calls frozen is frozen at that value" (steps: List
   for step in steps {
     apply(edit declared, step) catch problem {
       named: List<Entry> = match problem {
-        :frozen(one) => [one]
+        :frozen(one) | :excludes_frozen(one, _) | :frozen_outside(one, _) => [one]
         :frozen_apart(one, other) => [one, other]
         else => []
       }
@@ -156,4 +249,65 @@ test "an entry that a refusal calls frozen is frozen at that value" (steps: List
       }
     }
   }
+}
+
+// A long run of steps leaves little free, so these two start from a few bounds and ties.
+fn declared_by(ends: [(End, End)?], steps: [Step]) -> (Declaration, Model) {
+  var declared = Declaration.new([matrix("m", side, side)]), model = Model {}
+  var all = List<Step>()
+  for offset, pair in ends {
+    if pair is some((lower, upper)) { all.push(:bound(offset, lower, upper)) }
+  }
+
+  for step in all + steps {
+    apply(edit declared, step) catch _ { continue }
+    model = model.after(step)
+  }
+
+  (declared, model)
+}
+
+test "rows whose bounds clash through their earlier pairs are refused as in the model" (
+  ends: [(End, End)?; 6],
+  frozen: (Offset, Level)?,
+) {
+  (a, b) = each((0, 1), (1, 0))
+  var steps: List<Step> = [:tie(3, 5), :tie(each(3, 1), each(4, 2))]
+  if frozen is some((offset, level)) { steps.push(:freeze(offset, level)) }
+  (start, model) = declared_by(ends, steps)
+  var declared = start
+  expect refusal(() => apply(edit declared, :tie_rows(a, b)))
+    == refusal(() => { _ = model.after(:tie_rows(a, b)) })
+  compare(declared, model.after(:tie_rows(a, b)) catch _ { model })
+}
+
+test "a free vector unpacks just when it's within the solver's lists" (
+  ends: [(End, End)?; entry_count],
+  steps: [Step; 3],
+  fill: Level,
+  proposed: [End; entry_count],
+) {
+  (declared, model) = declared_by(ends, steps)
+  var vector = Vector.new(declared, fill.value())
+  for offset, value in vector.values() {
+    expect is_within(value, model.bounds(offset).lower, model.bounds(offset).upper)
+  }
+
+  lower = vector.lower_ends()
+  upper = vector.upper_ends()
+  names = vector.free_names()
+  free = proposed[..names.size].map(end => end.value())
+  positions = List.filled_by(names.size, position => position)
+  var refused: Text? = none
+  vector.unpack(free) catch :out_of_bounds(entry, _) { refused = entry.name }
+  expect refused
+    == positions.find_where(p => not (lower[p] <= free[p] <= upper[p])).map(p => names[p])
+
+  moved = vector.clamped(free)
+  expect moved == positions.map(p => free[p].clamp(lower[p], upper[p]))
+  vector.unpack(moved)
+  expect vector.free_names_at_ends()
+    == positions
+      .filter(p => [lower[p], upper[p]].any(end => end.is_finite() and end == moved[p]))
+      .map(p => names[p])
 }
