@@ -1,5 +1,6 @@
 // Calibrates sensors that read `gain * truth + bias`. They share a gain, and the first is known to
 // have no bias. When a third sensor arrives, the fit starts from what was found for the first two.
+// Last, the biases are held to what a data sheet allows, which shows that the third is faulty.
 
 import flatvec { Declaration, Vector, groups, scalar }
 
@@ -11,6 +12,7 @@ fn declare(sensor_count: Int) -> Declaration {
     Declaration.new([groups("sensors", [sensor_count], [scalar("gain"), scalar("bias")])])
   for i in 1..sensor_count { declared.tie("sensors[{i}].gain", "sensors[{i - 1}].gain") }
   declared.freeze("sensors[0].bias", 0.0)
+  declared.bound("sensors[0].gain", 0.0, F64.infinity())
   declared
 }
 
@@ -26,9 +28,14 @@ fn squared_error(vector: Vector, sensor_count: Int) -> F64 {
   total
 }
 
-// The solver only deals in a flat vector. It tries a step along each axis, and halves the step when
-// none helps.
-fn minimize<E>(take start: List<F64>, cost: fn([F64]) -> F64 fails E) -> List<F64> fails E {
+// The solver only deals in flat vectors. It tries a step along each axis, no further than the ends,
+// and halves the step when none helps.
+fn minimize<E>(
+  take start: List<F64>,
+  lower: [F64],
+  upper: [F64],
+  cost: fn([F64]) -> F64 fails E,
+) -> List<F64> fails E {
   var best = start, step = 1.0
   var lowest = cost(best)
   while step > 1e-9 {
@@ -36,7 +43,7 @@ fn minimize<E>(take start: List<F64>, cost: fn([F64]) -> F64 fails E) -> List<F6
     for axis in 0..best.size {
       for change in [step, -step] {
         var trial = best
-        trial[axis] += change
+        trial[axis] = (best[axis] + change).clamp(lower[axis], upper[axis])
         trial_cost = cost(trial)
         if trial_cost < lowest {
           best = trial
@@ -54,12 +61,17 @@ fn minimize<E>(take start: List<F64>, cost: fn([F64]) -> F64 fails E) -> List<F6
 fn fit(edit vector: Vector, sensor_count: Int) {
   Console.print("Solving for {vector.free_names().join(", ")}")
   start = vector.pack()
-  best = minimize(start, free => {
+  best = minimize(start, vector.lower_ends(), vector.upper_ends(), free => {
     vector.unpack(free)
     squared_error(vector, sensor_count)
   })
 
   vector.unpack(best)
+  for name in vector.free_names_at_ends() {
+    Console.print(
+      "Don't trust this fit: {name} is at an end of its bounds, {vector.bounds_of(name)}"
+    )
+  }
 }
 
 fn print_values(vector: Vector) {
@@ -76,4 +88,14 @@ fn main() {
   Console.print("A third sensor starts with a gain of {three.get("sensors[2].gain").to_fixed(2)}")
   fit(edit three, 3)
   print_values(three)
+
+  var declared = declare(3)
+  for sensor in 0..3 { declared.bound("sensors[{sensor}].bias", -0.75, 0.75) }
+  var bounded = Vector.new(declared)
+  for loss in bounded.carry_from_lossy(three) {
+    Console.print("With the data sheet's bounds, {loss.entry.name} {loss.cause.phrase}")
+  }
+
+  fit(edit bounded, 3)
+  print_values(bounded)
 }
