@@ -1,5 +1,6 @@
 // Times each call on three square matrices: one that is symmetric, one that is tied to it and one
-// that is frozen. The argument is their side.
+// that is frozen. Then it times those that bounds affect, with every entry bounded. The argument is
+// their side.
 
 import flatvec { Declaration, Vector, matrix }
 
@@ -37,5 +38,21 @@ fn main() -> u8 {
   timed("thaw", () => declared.thaw("frozen"))
   var later = Vector.new(declared)
   timed("carry_from", () => later.carry_from(vector))
+
+  Console.print("With bounds")
+  timed("bound", () => {
+    for name in ["m", "frozen"] { declared.bound(name, 0.5, 2.0) }
+  })
+
+  timed("Vector.new", () => { later = Vector.new(declared) })
+  timed("ends", () => { _ = (later.lower_ends(), later.upper_ends()) })
+  timed("pack, unpack", () => later.unpack(later.pack()))
+  timed("clamped", () => { _ = later.clamped(later.pack()) })
+  timed("names at ends", () => { _ = later.free_names_at_ends() })
+  timed("set_values", () => later.set_values(later.values()))
+  timed("carry, lossy", () => { _ = later.carry_from_lossy(vector) })
+  timed("tie_parts", () => declared.tie_parts("tied", "frozen"))
+  timed("freeze_part", () => declared.freeze_part("frozen", List.filled(side * side, 1.0)))
+  timed("unbound", () => declared.unbound("m"))
   0
 }
