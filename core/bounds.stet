@@ -14,6 +14,8 @@ pub const unbounded = Bounds { lower: -infinity, upper: infinity }
 
 // Only an entry without bounds may be NaN.
 pub fn Bounds.contains(self, value: F64) -> Bool {
+  claim result == if value.is_nan() { self == unbounded } else { @lower <= value <= @upper }
+
   @lower <= value <= @upper or (@lower == -infinity and @upper == infinity)
 }
 
@@ -25,6 +27,11 @@ internal fn Bounds.meets(self, other: Bounds) -> Bool {
 // Returns the values that are within both. `max` and `min` put -0 below 0, so even the sign of an
 // end doesn't depend on which bounds came first.
 internal fn Bounds.overlap(self, other: Bounds) -> Bounds? {
+  claim (result is not none) == @meets(other)
+  claim every value: F64 {
+    (result is some(both) and both.contains(value)) == (@contains(value) and other.contains(value))
+  }
+
   if not @meets(other) { return none }
   Bounds { lower: max(@lower, other.lower), upper: min(@upper, other.upper) }
 }
@@ -32,5 +39,13 @@ internal fn Bounds.overlap(self, other: Bounds) -> Bounds? {
 // Moves a value that's outside to the nearest end. Any other is left just as it is, even a NaN, or
 // a -0 at an end of 0.
 internal fn Bounds.nearest(self, value: F64) -> F64 {
+  claim if value.is_nan() or @contains(value) { identical(result, value) }
+  claim if value < @lower { identical(result, @lower) }
+  claim if value > @upper { identical(result, @upper) }
+  claim value.is_nan() or @contains(result)
+
   if value < @lower { @lower } else if value > @upper { @upper } else { value }
 }
+
+// The overlap of bounds that are known to meet.
+internal spec fn Bounds.narrowed(self, other: Bounds) -> Bounds { @overlap(other) else self }

@@ -38,6 +38,23 @@ spec fn Declaration.is_frozen_entry(self, offset: Int, entry: Entry) -> Bool {
   entry.name == @layout.spelled(offset) and identical(@marks.frozen_at(offset), some(entry.value))
 }
 
+// The entry of that name has those bounds.
+spec fn Declaration.has_bounded(self, entry: BoundedEntry) -> Bool {
+  any offset in 0..@layout.size { @is_bounded_entry(offset, entry) }
+}
+
+// The entry has those bounds, and would be tied to the offset once the pairs were.
+spec fn Declaration.would_bound(self, entry: BoundedEntry, offset: Int, pairs: Pairs) -> Bool {
+  any source in 0..@layout.size {
+    @is_bounded_entry(source, entry)
+      and @marks.chain_after(pairs, source) == @marks.chain_after(pairs, offset)
+  }
+}
+
+spec fn Declaration.is_bounded_entry(self, offset: Int, entry: BoundedEntry) -> Bool {
+  entry.name == @layout.spelled(offset) and identical(@marks.bounds_at(offset), entry.bounds)
+}
+
 // Makes two entries share a value, along with all that's already tied to either. If one is frozen,
 // they all are, and they share the overlap of their bounds. It's refused if they're frozen at
 // different values, their bounds don't overlap, or one is frozen outside the other's bounds.
@@ -53,6 +70,24 @@ pub fn Declaration.tie(edit self, first: Str, second: Str) fails Problem {
         and other.name == second
         and identical(some(one.value), before.frozen_at(a))
         and identical(some(other.value), before.frozen_at(b))
+    } else if before.are_bounded_apart(a, b) {
+      fails problem and match problem {
+        :bounded_apart(one, other) => one.name == first
+          and other.name == second
+          and identical(one.bounds, before.bounds_at(a))
+          and identical(other.bounds, before.bounds_at(b))
+          and not one.bounds.meets(other.bounds)
+        :frozen_outside(one, other) => not other.bounds.contains(one.value)
+          and ((one.name == first
+              and other.name == second
+              and identical(some(one.value), before.frozen_at(a))
+              and identical(other.bounds, before.bounds_at(b)))
+            or (one.name == second
+              and other.name == first
+              and identical(some(one.value), before.frozen_at(b))
+              and identical(other.bounds, before.bounds_at(a))))
+        else => false
+      }
     } else {
       succeeds and @marks.adds_tie(before, a, b)
     }
@@ -96,13 +131,10 @@ pub fn Declaration.tie_parts(edit self, first: Str, second: Str) fails Problem {
     if before.can_tie(pairs) {
       succeeds and @marks.adds_ties(before, pairs)
     } else {
-      fails :frozen_apart(one, other) and any k in 0..pairs.count {
+      fails problem and any k in 0..pairs.count {
         before.can_tie(pairs.first(k))
           and before.clashes_at(pairs, k)
-          and (old self).would_freeze(one, a.start + k, pairs.first(k))
-          and (old self).would_freeze(other, b.start + k, pairs.first(k))
-          and identical(some(one.value), before.frozen_after(pairs.first(k), a.start + k))
-          and identical(some(other.value), before.frozen_after(pairs.first(k), b.start + k))
+          and (old self).explains_pair(problem, pairs, k)
       }
     }
   } else {
@@ -121,6 +153,15 @@ pub fn Declaration.tie_parts(edit self, first: Str, second: Str) fails Problem {
     (old self).has_frozen(one)
       and (old self).has_frozen(other)
       and not identical(one.value, other.value)
+  }
+
+  // Nor does it give an entry bounds that it doesn't have.
+  claim if fails :bounded_apart(one, other) {
+    (old self).has_bounded(one) and (old self).has_bounded(other)
+  }
+
+  claim if fails :frozen_outside(one, other) {
+    (old self).has_frozen(one) and (old self).has_bounded(other)
   }
 
   // Equal sizes aren't enough, since a 2 by 3 matrix would be tied to the wrong entries of a 3
@@ -146,13 +187,21 @@ pub fn Declaration.tie_parts(edit self, first: Str, second: Str) fails Problem {
   for i in 0..a.size {
     invariant trial.previews(before, pairs.first(i), entries) and before.can_tie(pairs.first(i))
     invariant trial.spreads(before, entries)
+    invariant trial.narrows(before, entries)
 
     prove entries[i] == pairs.a + i and entries[a.size + i] == pairs.b + i
     trial.tie(i, a.size + i) catch clash {
       prove before.clashes_at(pairs, i)
       (source_a, limit_a) = @marks.source(edit trial, entries, i, clash.first, clash.second)
       (source_b, limit_b) = @marks.source(edit trial, entries, a.size + i, clash.second, limit_a)
-      fail tie_refusal(@layout.entry_name(source_a), limit_a, @layout.entry_name(source_b), limit_b)
+      name_a = @layout.entry_name(source_a)
+      name_b = @layout.entry_name(source_b)
+      spec declared = old self
+      proof declared.source_explains(name_a, source_a, limit_a, pairs.a + i, pairs.first(i))
+      proof declared.source_explains(name_b, source_b, limit_b, pairs.b + i, pairs.first(i))
+      problem = tie_refusal(name_a, limit_a, name_b, limit_b)
+      prove declared.explains_pair(problem, pairs, i)
+      fail problem
     }
   }
 
@@ -161,8 +210,52 @@ pub fn Declaration.tie_parts(edit self, first: Str, second: Str) fails Problem {
     invariant every k in 0..i { @marks.are_tied(a[k], b[k]) }
 
     // The trial is exact, so the panic below can't be reached.
-    prove not @marks.are_frozen_apart(a[i], b[i])
+    prove not @marks.are_frozen_apart(a[i], b[i]) and not @marks.are_bounded_apart(a[i], b[i])
     @marks.tie(a[i], b[i]) catch _ { panic("the trial found no clash") }
+  }
+}
+
+// The problem names two entries that pair k would join, with frozen values or bounds that clash.
+spec fn Declaration.explains_pair(self, problem: Problem, pairs: Pairs, k: Int) -> Bool {
+  earlier = pairs.first(k)
+  a = pairs.a + k
+  b = pairs.b + k
+  if @marks.is_frozen_apart_at(pairs, k) {
+    return problem is :frozen_apart(one, other)
+      and @would_freeze(one, a, earlier)
+      and @would_freeze(other, b, earlier)
+      and identical(some(one.value), @marks.frozen_after(earlier, a))
+      and identical(some(other.value), @marks.frozen_after(earlier, b))
+  }
+
+  match problem {
+    :bounded_apart(one, other) => not one.bounds.meets(other.bounds)
+      and @would_bound(one, a, earlier)
+      and @would_bound(other, b, earlier)
+    :frozen_outside(one, other) => not other.bounds.contains(one.value)
+      and ((@would_freeze(one, a, earlier) and @would_bound(other, b, earlier))
+        or (@would_freeze(one, b, earlier) and @would_bound(other, a, earlier)))
+    else => false
+  }
+}
+
+proof fn Declaration.source_explains(
+  self,
+  name: Str,
+  source: Int,
+  limit: Limit,
+  offset: Int,
+  pairs: Pairs,
+) {
+  require 0 <= source < @layout.size,
+    name == @layout.spelled(source),
+    @marks.has_limit(source, limit)
+  require @marks.chain_after(pairs, source) == @marks.chain_after(pairs, offset)
+  require limit is :bounded(_) or source == offset or @marks.frozen_at(offset) is none
+
+  claim match limit {
+    :frozen(value) => @would_freeze(Entry { name, value }, offset, pairs)
+    :bounded(bounds) => @would_bound(BoundedEntry { name, bounds }, offset, pairs)
   }
 }
 
@@ -177,6 +270,11 @@ pub fn Declaration.freeze(edit self, name: Str, value: F64) fails Problem {
   claim if @layout.offset_of(name) returns offset {
     if before.frozen_at(offset) is some(held) and not identical(held, value) {
       fails :frozen(entry) and entry.name == name and identical(entry.value, held)
+    } else if not before.bounds_at(offset).contains(value) {
+      fails :out_of_bounds(entry, bounds)
+        and entry.name == name
+        and identical(entry.value, value)
+        and identical(bounds, before.bounds_at(offset))
     } else {
       succeeds and @marks.sets_frozen(before, offset, value)
     }
@@ -253,12 +351,15 @@ pub fn Declaration.freeze_part(edit self, name: Str, values: [F64]) fails Proble
   }
 }
 
-// The problem names a frozen entry that the values would change, or tied ones that they'd make
-// differ.
+// The problem names a frozen entry that the values would change, one that they'd put out of bounds,
+// or tied ones that they'd make differ.
 spec fn Declaration.explains(self, problem: Problem, start: Int, values: [F64]) -> Bool {
   any i in 0..values.size {
     match problem {
       :frozen(entry) => @is_frozen_entry(start + i, entry) and not identical(entry.value, values[i])
+      :out_of_bounds(entry, bounds) => @layout.describes(entry, start + i, values[i])
+        and identical(bounds, @marks.bounds_at(start + i))
+        and not bounds.contains(values[i])
       :tied(one, other) => any k in 0..i {
         @marks.are_tied(start + k, start + i)
           and @layout.describes(one, start + k, values[k])
@@ -290,6 +391,28 @@ pub fn Declaration.thaw(edit self, name: Str) fails Problem {
 // entry that has bounds already is narrowed to the overlap. If any would be left with no overlap,
 // or frozen outside its bounds, the refusal names the first, and none is bounded.
 pub fn Declaration.bound(edit self, name: Str, lower: F64, upper: F64) fails Problem {
+  spec before = old @marks
+
+  claim identical(@layout, old @layout)
+  claim if fails { @marks.means_the_same(before) }
+  claim if @layout.span_of(name) returns span {
+    if lower.is_nan() or upper.is_nan() or lower > upper {
+      fails :bad_ends(_, _, _)
+    } else {
+      given = Bounds { lower, upper }
+      if every offset in span.start..span.end { before.can_bound(offset, given) } {
+        succeeds and @marks.bounds_all(before, span.start, span.end, given)
+      } else {
+        fails problem and any offset in span.start..span.end {
+          (every earlier in span.start..offset { before.can_bound(earlier, given) })
+            and (old self).explains_bound(problem, offset, given)
+        }
+      }
+    }
+  } else {
+    fails
+  }
+
   span = @layout.span_of(name)
 
   // A NaN fails this comparison too.
@@ -297,6 +420,9 @@ pub fn Declaration.bound(edit self, name: Str, lower: F64, upper: F64) fails Pro
   given = Bounds { lower, upper }
 
   for offset in span.start..span.end {
+    invariant @marks.means_the_same(before)
+    invariant every earlier in span.start..offset { before.can_bound(earlier, given) }
+
     bounds = @marks.find_bounds(offset)
     if not bounds.meets(given) {
       fail :no_overlap(BoundedEntry { name: @layout.entry_name(offset), bounds }, given)
@@ -307,11 +433,38 @@ pub fn Declaration.bound(edit self, name: Str, lower: F64, upper: F64) fails Pro
     }
   }
 
-  for offset in span.start..span.end { @marks.narrow(offset, given) }
+  for offset in span.start..span.end {
+    invariant @marks.bounds_all(before, span.start, offset, given)
+
+    @marks.narrow(offset, given)
+  }
+}
+
+// The problem names the entry, with the bounds or the frozen value that the given bounds leave out.
+spec fn Declaration.explains_bound(self, problem: Problem, offset: Int, given: Bounds) -> Bool {
+  match problem {
+    :no_overlap(entry, bounds) => identical(bounds, given)
+      and @is_bounded_entry(offset, entry)
+      and not entry.bounds.meets(given)
+    :excludes_frozen(entry, bounds) => identical(bounds, given)
+      and @is_frozen_entry(offset, entry)
+      and not given.contains(entry.value)
+    else => false
+  }
 }
 
 // Removes the bounds of an entry or a whole part, and those of all that's tied to it.
 pub fn Declaration.unbound(edit self, name: Str) fails Problem {
+  spec before = old @marks
+
+  claim identical(@layout, old @layout)
+  claim if fails { @marks.means_the_same(before) }
+  claim if @layout.span_of(name) returns span {
+    succeeds and @marks.bounds_all(before, span.start, span.end, none)
+  } else {
+    fails
+  }
+
   span = @layout.span_of(name)
   for offset in span.start..span.end { @marks.unbound(offset) }
 }

@@ -9,6 +9,9 @@ import ./floats { is_same }
 // The first of a set of tied entries is its leader. A frozen value and bounds are kept once, under
 // the leader, so a set can't be partly frozen or partly bounded.
 pub type Marks { ties: UnionFind, frozen: Map<Size, F64>, bounds: Map<Size, Bounds> }
+  claim every leader, value in @frozen {
+    if @bounds.get(leader) is some(bounds) { bounds.contains(value) }
+  }
 
 // What may keep an entry from sharing another's value.
 pub type Limit = frozen(value: F64) | bounded(bounds: Bounds)
@@ -44,12 +47,33 @@ pub spec fn Marks.has_limit(self, entry: Int, limit: Limit) -> Bool {
   }
 }
 
-pub spec fn Marks.is_blank(self) -> Bool {
-  every i: Size { @leader(i) == i and @frozen_at(i) is none }
+pub spec fn Limit.clashes_with(self, other: Limit) -> Bool {
+  match (self, other) {
+    (:frozen(x), :frozen(y)) => not identical(x, y)
+    (:frozen(value), :bounded(bounds)) | (:bounded(bounds), :frozen(value)) =>
+      not bounds.contains(value)
+    (:bounded(x), :bounded(y)) => not x.meets(y)
+  }
 }
 
-// Everything that was tied to a is now tied to everything that was tied to b, and is frozen if
-// either was. Nothing else has changed.
+// Tying the two would leave an empty overlap, or a frozen value outside its bounds.
+pub spec fn Marks.are_bounded_apart(self, a: Int, b: Int) -> Bool {
+  not can_share(@bounds_at(a), @bounds_at(b), @frozen_at(a) else @frozen_at(b))
+}
+
+// The bounds overlap, and both have room for the frozen value if there is one.
+pub spec fn can_share(one: Bounds, other: Bounds, frozen: F64?) -> Bool {
+  one.meets(other) and if frozen is some(value) { one.contains(value) and other.contains(value) }
+}
+
+pub spec fn Marks.is_blank(self) -> Bool {
+  every i: Size {
+    @leader(i) == i and @frozen_at(i) is none and identical(@bounds_at(i), unbounded)
+  }
+}
+
+// Everything that was tied to a is now tied to everything that was tied to b, is frozen if
+// either was, and has the overlap of their bounds. Nothing else has changed.
 pub spec fn Marks.adds_tie(self, before: Marks, a: Int, b: Int) -> Bool {
   (every i: Size {
     every j: Size {
@@ -68,6 +92,16 @@ pub spec fn Marks.adds_tie(self, before: Marks, a: Int, b: Int) -> Bool {
         },
       )
     }
+    and every i: Size {
+      identical(
+        @bounds_at(i),
+        if before.is_tied_to_either(i, a, b) {
+          before.bounds_at(a).narrowed(before.bounds_at(b))
+        } else {
+          before.bounds_at(i)
+        },
+      )
+    }
 }
 
 spec fn Marks.is_tied_to_either(self, entry: Int, a: Int, b: Int) -> Bool {
@@ -77,7 +111,7 @@ spec fn Marks.is_tied_to_either(self, entry: Int, a: Int, b: Int) -> Bool {
 // The entry and all that's tied to it are now frozen at the value, or are free if that's none.
 // Nothing else has changed.
 pub spec fn Marks.sets_frozen(self, before: Marks, entry: Int, value: F64?) -> Bool {
-  every i: Size {
+  @keeps_bounds(before) and every i: Size {
     @leader(i) == before.leader(i)
       and identical(
         @frozen_at(i),
@@ -88,7 +122,7 @@ pub spec fn Marks.sets_frozen(self, before: Marks, entry: Int, value: F64?) -> B
 
 // The offsets `start..end` and all that's tied to them are now free. Nothing else has changed.
 pub spec fn Marks.thaws_all(self, before: Marks, start: Int, end: Int) -> Bool {
-  every i: Size {
+  @keeps_bounds(before) and every i: Size {
     @leader(i) == before.leader(i)
       and identical(
         @frozen_at(i),
@@ -100,20 +134,48 @@ pub spec fn Marks.thaws_all(self, before: Marks, start: Int, end: Int) -> Bool {
 // The entries from start on are now frozen at these values, and so is all that's tied to them.
 // Nothing else has changed.
 pub spec fn Marks.freezes_all(self, before: Marks, start: Int, values: [F64]) -> Bool {
-  (every k, value in values { identical(@frozen_at(start + k), some(value)) }) and every i: Size {
+  @keeps_bounds(before)
+    and (every k, value in values { identical(@frozen_at(start + k), some(value)) })
+    and every i: Size {
+      @leader(i) == before.leader(i)
+        and (identical(@frozen_at(i), before.frozen_at(i))
+          or before.is_tied_into(i, start, start + values.size))
+    }
+}
+
+// The offsets `start..end` and all that's tied to them are now narrowed to the given bounds, or
+// have no bounds if that's none. Nothing else has changed.
+pub spec fn Marks.bounds_all(self, before: Marks, start: Int, end: Int, given: Bounds?) -> Bool {
+  every i: Size {
     @leader(i) == before.leader(i)
-      and (identical(@frozen_at(i), before.frozen_at(i))
-        or before.is_tied_into(i, start, start + values.size))
+      and identical(@frozen_at(i), before.frozen_at(i))
+      and identical(
+        @bounds_at(i),
+        if not before.is_tied_into(i, start, end) {
+          before.bounds_at(i)
+        } else if given is some(bounds) {
+          before.bounds_at(i).narrowed(bounds)
+        } else {
+          unbounded
+        },
+      )
   }
 }
 
-// The values, given to the entries from start on, would leave frozen entries as they are and tied
-// entries equal.
+// The given bounds would leave the entry with an overlap, and with any frozen value inside it.
+pub spec fn Marks.can_bound(self, entry: Int, given: Bounds) -> Bool {
+  can_share(@bounds_at(entry), given, @frozen_at(entry))
+}
+
+// The values, given to the entries from start on, would be within their bounds, and would leave
+// frozen entries as they are and tied entries equal.
 pub spec fn Marks.can_freeze(self, start: Int, values: [F64]) -> Bool {
   every i, value in values {
-    (if @frozen_at(start + i) is some(held) { identical(held, value) }) and every k in 0..i {
-      if @are_tied(start + k, start + i) { identical(values[k], value) }
-    }
+    (if @frozen_at(start + i) is some(held) { identical(held, value) })
+      and @bounds_at(start + i).contains(value)
+      and every k in 0..i {
+        if @are_tied(start + k, start + i) { identical(values[k], value) }
+      }
   }
 }
 
@@ -137,9 +199,13 @@ pub spec fn Marks.keeps_frozen_values(self, before: Marks) -> Bool {
   }
 }
 
+pub spec fn Marks.keeps_bounds(self, before: Marks) -> Bool {
+  every i: Size { identical(@bounds_at(i), before.bounds_at(i)) }
+}
+
 // Looking up a leader shortens the paths to it, so marks can mean the same and not be identical.
 pub spec fn Marks.means_the_same(self, other: Marks) -> Bool {
-  every i: Size {
+  @keeps_bounds(other) and every i: Size {
     @leader(i) == other.leader(i) and identical(@frozen_at(i), other.frozen_at(i))
   }
 }
@@ -151,10 +217,18 @@ pub fn Marks.new() -> Marks {
 }
 
 pub fn Marks.tie(edit self, a: Size, b: Size) fails Clash {
-  claim fails == (old self).are_frozen_apart(a, b)
+  claim fails == ((old self).are_frozen_apart(a, b) or (old self).are_bounded_apart(a, b))
   claim if succeeds { @adds_tie(old self, a, b) } else { @means_the_same(old self) }
   claim @keeps_frozen_values(old self)
-  claim if fails clash { @has_limit(a, clash.first) and @has_limit(b, clash.second) }
+  claim if fails clash {
+    @has_limit(a, clash.first)
+      and @has_limit(b, clash.second)
+      and clash.first.clashes_with(clash.second)
+  }
+
+  claim if fails clash and (old self).are_frozen_apart(a, b) {
+    clash.first is :frozen(_) and clash.second is :frozen(_)
+  }
 
   leader_a = @ties.find(a)
   leader_b = @ties.find(b)
@@ -191,6 +265,8 @@ fn Marks.share_bounds(edit self, leader_a: Size, leader_b: Size) fails Clash {
 }
 
 pub fn Marks.freeze(edit self, entry: Size, value: F64) {
+  proved require @bounds_at(entry).contains(value)
+
   claim @sets_frozen(old self, entry, value)
 
   leader = @ties.find(entry)
@@ -211,18 +287,25 @@ pub fn Marks.frozen_value(edit self, entry: Size) -> F64? {
   @frozen.get(leader)
 }
 
-// The caller has checked that the bounds meet the entry's own.
 pub fn Marks.narrow(edit self, entry: Size, bounds: Bounds) {
+  proved require @can_bound(entry, bounds)
+
+  claim @bounds_all(old self, entry, entry + 1, bounds)
+
   leader = @ties.find(entry)
   @bounds[leader] = @bounds_under(leader).overlap(bounds) else panic("the bounds meet")
 }
 
 pub fn Marks.unbound(edit self, entry: Size) {
+  claim @bounds_all(old self, entry, entry + 1, none)
+
   leader = @ties.find(entry)
   _ = @bounds.swap_remove(leader)
 }
 
 pub fn Marks.find_bounds(edit self, entry: Size) -> Bounds {
+  claim identical(result, @bounds_at(entry)) and @means_the_same(old self)
+
   if not @has_bounds() { return unbounded }
   leader = @ties.find(entry)
   @bounds_under(leader)
@@ -232,6 +315,7 @@ pub fn Marks.find_bounds(edit self, entry: Size) -> Bounds {
 pub fn Marks.excerpt(edit self, entries: [Size]) -> Marks {
   claim @means_the_same(old self)
   claim every p, entry in entries { identical(result.frozen_at(p), @frozen_at(entry)) }
+  claim every p, entry in entries { identical(result.bounds_at(p), @bounds_at(entry)) }
   claim every p, one in entries {
     every q, other in entries { result.are_tied(p, q) == @are_tied(one, other) }
   }
@@ -252,8 +336,13 @@ pub fn Marks.excerpt(edit self, entries: [Size]) -> Marks {
       identical(excerpt.frozen_at(p), before.frozen_at(entries[p]))
     }
 
+    invariant every p in 0..place {
+      identical(excerpt.bounds_at(p), before.bounds_at(entries[p]))
+    }
+
     invariant every p: Size {
-      p < place or (excerpt.leader(p) == p and not excerpt.frozen.has(p))
+      p < place
+        or (excerpt.leader(p) == p and not excerpt.frozen.has(p) and not excerpt.bounds.has(p))
     }
 
     leader = @ties.find(entry)
@@ -278,6 +367,21 @@ pub spec fn Marks.spreads(self, marks: Marks, entries: [Size]) -> Bool {
   }
 }
 
+// This is an excerpt in which ties have only narrowed the bounds, and each end is that of an entry
+// in the same chain.
+pub spec fn Marks.narrows(self, marks: Marks, entries: [Size]) -> Bool {
+  (every p in 0..entries.size {
+    any q in 0..entries.size {
+      @are_tied(p, q) and marks.bounds_at(entries[q]).lower == @bounds_at(p).lower
+    }
+  })
+    and every p in 0..entries.size {
+      any q in 0..entries.size {
+        @are_tied(p, q) and marks.bounds_at(entries[q]).upper == @bounds_at(p).upper
+      }
+    }
+}
+
 // Traces a limit of a place in an excerpt, which clashes with another limit, to an entry that has
 // one of its own that clashes too. Returns that entry and its limit.
 pub fn Marks.source(
@@ -288,6 +392,21 @@ pub fn Marks.source(
   limit: Limit,
   other: Limit,
 ) -> (Size, Limit) {
+  proved require place < entries.size
+    and trial.has_limit(place, limit)
+    and limit.clashes_with(other)
+  proved require trial.spreads(self, entries) and trial.narrows(self, entries)
+
+  claim @means_the_same(old self) and trial.means_the_same(old trial)
+  claim any p in 0..entries.size { entries[p] == result.0 and (old trial).are_tied(p, place) }
+  claim (old self).has_limit(result.0, result.1) and result.1.clashes_with(other)
+  claim if limit is :frozen(_) {
+    identical(result.1, limit)
+      and (result.0 == entries[place] or (old self).frozen_at(entries[place]) is none)
+  } else {
+    result.1 is :bounded(_)
+  }
+
   if limit is :frozen(_) {
     return (entries[@frozen_source(edit trial, entries, place)], limit)
   }
@@ -332,12 +451,26 @@ fn Marks.bounds_source(
   place: Size,
   limit: Limit,
 ) -> Size {
+  proved require place < entries.size and not limit.fits(trial.bounds_at(place))
+  proved require trial.narrows(self, entries)
+
+  claim @means_the_same(old self) and trial.means_the_same(old trial)
+  claim result < entries.size and (old trial).are_tied(result, place)
+  claim not limit.fits((old self).bounds_at(entries[result]))
+
   if not limit.fits(@find_bounds(entries[place])) { return place }
   leader = trial.find_leader(place)
   for other, entry in entries {
+    invariant @means_the_same(old self) and trial.means_the_same(old trial)
+    invariant every q in 0..other {
+      (old trial).leader(q) != leader or limit.fits((old self).bounds_at(entries[q]))
+    }
+
     if trial.find_leader(other) == leader and not limit.fits(@find_bounds(entry)) { return other }
   }
 
+  // The search can't come up empty.
+  prove false
   panic("each end comes from a bounded entry")
 }
 

@@ -37,8 +37,34 @@ pub spec fn Marks.frozen_after(self, pairs: Pairs, entry: Int) -> F64? {
   }
 }
 
-// Once the pairs before it were tied, pair k would be frozen at different values.
+// The bounds that an entry would have once the pairs were tied.
+pub spec fn Marks.bounds_after(self, pairs: Pairs, entry: Int) -> Bounds {
+  decreases pairs.count
+
+  if pairs.count <= 0 { return @bounds_at(entry) }
+  last = pairs.count - 1
+  earlier = pairs.first(last)
+  own = @chain_after(earlier, entry)
+  if own == @chain_after(earlier, pairs.a + last) or own == @chain_after(earlier, pairs.b + last) {
+    @bounds_after(earlier, pairs.a + last).narrowed(@bounds_after(earlier, pairs.b + last))
+  } else {
+    @bounds_after(earlier, entry)
+  }
+}
+
+// Once the pairs before it were tied, pair k would be frozen at different values, have no overlap
+// or be frozen outside it.
 pub spec fn Marks.clashes_at(self, pairs: Pairs, k: Int) -> Bool {
+  earlier = pairs.first(k)
+  @is_frozen_apart_at(pairs, k)
+    or not can_share(
+      @bounds_after(earlier, pairs.a + k),
+      @bounds_after(earlier, pairs.b + k),
+      @frozen_after(earlier, pairs.a + k) else @frozen_after(earlier, pairs.b + k),
+    )
+}
+
+pub spec fn Marks.is_frozen_apart_at(self, pairs: Pairs, k: Int) -> Bool {
   @frozen_after(pairs.first(k), pairs.a + k) is some(x)
     and @frozen_after(pairs.first(k), pairs.b + k) is some(y)
     and not identical(x, y)
@@ -54,7 +80,9 @@ pub spec fn Marks.adds_ties(self, before: Marks, pairs: Pairs) -> Bool {
     every j: Size {
       @are_tied(i, j) == (before.chain_after(pairs, i) == before.chain_after(pairs, j))
     }
-  }) and every i: Size { identical(@frozen_at(i), before.frozen_after(pairs, i)) }
+  })
+    and every i: Size { identical(@frozen_at(i), before.frozen_after(pairs, i)) }
+    and every i: Size { identical(@bounds_at(i), before.bounds_after(pairs, i)) }
 }
 
 // This is an excerpt of how the marks would be once the pairs were tied.
@@ -63,7 +91,9 @@ pub spec fn Marks.previews(self, marks: Marks, pairs: Pairs, entries: [Size]) ->
     every q, other in entries {
       @are_tied(p, q) == (marks.chain_after(pairs, one) == marks.chain_after(pairs, other))
     }
-  }) and every p, entry in entries { identical(@frozen_at(p), marks.frozen_after(pairs, entry)) }
+  })
+    and every p, entry in entries { identical(@frozen_at(p), marks.frozen_after(pairs, entry)) }
+    and every p, entry in entries { identical(@bounds_at(p), marks.bounds_after(pairs, entry)) }
 }
 
 pub proof fn Marks.self_ties_change_nothing(self, pairs: Pairs) {
