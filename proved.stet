@@ -53,3 +53,59 @@ pub fn freeze_a_chain(
   vector.unpack(free)
   vector.position_of(c) is none and vector.get(c).bits() == value.bits()
 }
+
+// However a vector came by its values, each is between its entry's ends, or is a NaN with no
+// bounds.
+pub fn is_within_bounds(vector: Vector, name: Str) -> Bool {
+  claim if succeeds { result }
+
+  value = vector.get(name)
+  bounds = vector.bounds_of(name)
+  if value.is_nan() {
+    return bounds.lower == -F64.infinity() and bounds.upper == F64.infinity()
+  }
+
+  bounds.lower <= value <= bounds.upper
+}
+
+// The solver's lists are exact: NaN aside, a free vector unpacks just when it's within them.
+pub fn unpack_by_the_lists(edit vector: Vector, free: [F64]) {
+  spec lower = (old vector).lower_ends()
+  spec upper = (old vector).upper_ends()
+
+  claim if free.size == lower.size and (every value in free { not value.is_nan() }) {
+    succeeds == every position, value in free { lower[position] <= value <= upper[position] }
+  }
+
+  vector.unpack(free)
+}
+
+// Whatever numbers a solver proposes, they unpack once they've been moved within bounds.
+pub fn clamp_then_unpack(edit vector: Vector, free: [F64]) {
+  claim if free.size == (old vector).free_size() and (every value in free { not value.is_nan() }) {
+    succeeds
+  }
+
+  vector.unpack(vector.clamped(free))
+}
+
+// A solver can't take an entry past the ends that were given for one that's tied to it, whether
+// the tie is made before the bound or after it.
+pub fn bound_a_chain(
+  edit declared: Declaration,
+  a: Str,
+  b: Str,
+  c: Str,
+  lower: F64,
+  upper: F64,
+  free: [F64],
+) -> F64 {
+  claim if succeeds and lower.is_finite() { lower <= result <= upper }
+
+  declared.tie(a, b)
+  declared.bound(a, lower, upper)
+  declared.tie(c, b)
+  var vector = Vector.new(declared)
+  vector.unpack(free)
+  vector.get(c)
+}

@@ -49,3 +49,11 @@ internal fn Bounds.nearest(self, value: F64) -> F64 {
 
 // The overlap of bounds that are known to meet.
 internal spec fn Bounds.narrowed(self, other: Bounds) -> Bounds { @overlap(other) else self }
+
+// Bounds may be given in any order, and the overlap is the same, down to the sign of a zero.
+internal proof fn overlap_ignores_order(a: Bounds, b: Bounds, c: Bounds) {
+  claim identical(a.overlap(b), b.overlap(a))
+  claim if a.overlap(b) is some(ab) and b.overlap(c) is some(bc) {
+    identical(ab.overlap(c), a.overlap(bc))
+  }
+}

@@ -76,7 +76,7 @@ fn Vector.take_values(edit self, earlier: Vector, targets: [Size?]) {
   for offset, target in reverse targets {
     invariant every position in 0..@free.size {
       if targets[offset..].find_where(each => (old self).leads_to(each, position)) is some(first) {
-        identical(@free[position], earlier.value(offset + first))
+        identical(@free[position], (old self).carried(position, earlier.value(offset + first)))
       } else {
         identical(@free[position], (old @free)[position])
       }
@@ -137,10 +137,10 @@ spec fn Vector.reports(self, losses: [Loss], earlier: Vector, targets: [Size?]) 
         :frozen => targets[i] is some(offset) and @position_at(offset) is none
         :tied => targets[i] is some(offset)
           and @position_at(offset) is not none
-          and @packing.bounds_at(offset).contains(earlier.value(i))
+          and @bounds_at(offset).contains(earlier.value(i))
         :out_of_bounds => targets[i] is some(offset)
           and @position_at(offset) is not none
-          and not @packing.bounds_at(offset).contains(earlier.value(i))
+          and not @bounds_at(offset).contains(earlier.value(i))
       }
   }
 }
@@ -153,11 +153,12 @@ spec fn Vector.leads_to(self, target: Size?, position: Int) -> Bool {
   target is some(offset) and @position_at(offset) == position
 }
 
-// Every earlier entry is still declared, and none is frozen at or tied to another value.
+// Every earlier entry is still declared, and none is out of bounds, or frozen at or tied to another
+// value.
 spec fn Vector.can_keep_all(self, earlier: Vector, targets: [Size?]) -> Bool {
   every i, target in targets {
     if target is some(offset) and @position_at(offset) is some(position) {
-      every k in 0..i {
+      @bounds_at(offset).contains(earlier.value(i)) and every k in 0..i {
         if @leads_to(targets[k], position) { identical(earlier.value(k), earlier.value(i)) }
       }
     } else {
@@ -166,14 +167,27 @@ spec fn Vector.can_keep_all(self, earlier: Vector, targets: [Size?]) -> Bool {
   }
 }
 
-// Each free position has the value of the first earlier entry that leads to it, or is unchanged if
-// none does.
+// Each free position has what it takes from the first earlier entry that leads to it, or is
+// unchanged if none does.
 spec fn Vector.is_carried(self, before: Vector, earlier: Vector, targets: [Size?]) -> Bool {
   every position in 0..@free.size {
     if targets.find_where(target => before.leads_to(target, position)) is some(first) {
-      identical(@free[position], earlier.value(first))
+      identical(@free[position], before.carried(position, earlier.value(first)))
     } else {
       identical(@free[position], before.free[position])
     }
+  }
+}
+
+// What a free position holds once a value is carried to it.
+spec fn Vector.carried(self, position: Int, value: F64) -> F64 {
+  bounds = @packing.free_bounds(position)
+  if value.is_nan() and bounds != unbounded { return @free[position] }
+  if value < bounds.lower {
+    bounds.lower
+  } else if value > bounds.upper {
+    bounds.upper
+  } else {
+    value
   }
 }

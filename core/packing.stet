@@ -15,6 +15,15 @@ pub type Packing {
   bounds: List<Bounds>,
 }
   claim is_numbered(@slots, @leaders)
+  claim @bounds.is_empty()
+    or (@bounds.size == @slots.size and every offset, slot in @slots {
+      match slot {
+        :free(position) => position < @leaders.size
+          and @leaders[position] < @bounds.size
+          and identical(@bounds[offset], @bounds[@leaders[position]])
+        :frozen(value) => @bounds[offset].contains(value)
+      }
+    })
 
 // The positions have no gaps, and are in the order of their first entries.
 pub spec fn is_numbered(slots: [Slot], leaders: [Size]) -> Bool {
@@ -38,6 +47,7 @@ pub spec fn Slot.frozen_at(self) -> F64? {
 pub fn Packing.new(marks: Marks, size: Size) -> Packing {
   claim result.slots.size == size
   claim every i in 0..size { identical(result.slots[i].frozen_at(), marks.frozen_at(i)) }
+  claim every i in 0..size { identical(result.bounds_at(i), marks.bounds_at(i)) }
   claim every i in 0..size {
     every j in 0..size {
       if result.slots[i] is :free(p) and result.slots[j] is :free(q) {

@@ -2,7 +2,7 @@
 
 part carry, ends
 
-import ./bounds { Bounds }
+import ./bounds { Bounds, unbounded }
 import ./declaration { Declaration }
 import ./floats { is_same }
 import ./layout { Layout }
@@ -10,10 +10,11 @@ import ./packing { Packing }
 import ./problem { Cause, Loss, Problem, check_size }
 
 // Only the free values can be written, and each is stored once. So tied entries can't drift apart,
-// and frozen ones can't move.
+// and frozen ones can't move. No value is ever outside its bounds.
 pub type Vector { pub readonly layout: Layout, packing: Packing, free: List<F64> }
   claim @packing.slots.size == @layout.size
   claim @free.size == @packing.leaders.size
+  claim every position, value in @free { @packing.free_bounds(position).contains(value) }
 
 // Makes a vector whose free entries start at `fill`, or at the nearest end if that's outside their
 // bounds. A bounded entry takes a fill of NaN as 0. Later changes to the declaration don't affect
@@ -23,7 +24,11 @@ pub fn Vector.new(declared: Declaration, fill: F64 = 0.0) -> Vector {
 
   claim identical(result.layout, declared.layout)
   claim every i in 0..size {
-    identical(result.value(i), declared.marks.frozen_at(i) else fill)
+    identical(
+      result.value(i),
+      declared.marks.frozen_at(i) else start_value(declared.marks.bounds_at(i), fill),
+    )
+      and identical(result.bounds_at(i), declared.marks.bounds_at(i))
       and (result.position_at(i) is none) == (declared.marks.frozen_at(i) is not none)
   }
 
@@ -47,6 +52,19 @@ pub fn Vector.new(declared: Declaration, fill: F64 = 0.0) -> Vector {
 }
 
 fn start_value(bounds: Bounds, fill: F64) -> F64 {
+  spec wanted = if fill.is_nan() and bounds != unbounded { 0.0 } else { fill }
+
+  claim identical(
+    result,
+    if wanted < bounds.lower {
+      bounds.lower
+    } else if wanted > bounds.upper {
+      bounds.upper
+    } else {
+      wanted
+    },
+  )
+
   if bounds.contains(fill) {
     fill
   } else {
@@ -54,10 +72,12 @@ fn start_value(bounds: Bounds, fill: F64) -> F64 {
   }
 }
 
-// The two have the same entries, ties and frozen values.
+// The two have the same entries, ties, frozen values and bounds.
 pub spec fn Vector.is_declared_like(self, other: Vector) -> Bool {
   identical(@layout, other.layout) and identical(@packing, other.packing)
 }
+
+pub spec fn Vector.bounds_at(self, offset: Int) -> Bounds { @packing.bounds_at(offset) }
 
 // The size of the vector that a solver sees.
 pub fn Vector.free_size(self) -> Size { @free.size }
@@ -75,7 +95,14 @@ pub fn Vector.pack(self) -> List<F64> {
 // Gives every free entry its value from a solver's vector. If any is outside its bounds, the
 // refusal names the first.
 pub fn Vector.unpack(edit self, free: [F64]) fails Problem {
-  claim fails == (free.size != (old self).free_size())
+  claim if free.size != (old self).free_size() {
+    fails :wrong_size(_, _)
+  } else if (old self).admits(free) {
+    succeeds
+  } else {
+    fails problem and (old self).names_first_outside(problem, free)
+  }
+
   claim if fails { identical(self, old self) }
   claim @is_declared_like(old self)
   claim if succeeds { identical(@pack(), free) }
@@ -92,12 +119,33 @@ pub fn Vector.unpack(edit self, free: [F64]) fails Problem {
 }
 
 fn Vector.check_bounds(self, free: [F64]) fails Problem {
+  require free.size == @free.size
+
+  claim if @admits(free) { succeeds } else { fails problem and @names_first_outside(problem, free) }
+
   for position, value in free {
     bounds = @packing.free_bounds(position)
     if not bounds.contains(value) {
       fail :out_of_bounds(@layout.entry(@packing.leaders[position], value), bounds)
     }
   }
+}
+
+// Each value is within the bounds of its position.
+spec fn Vector.admits(self, free: [F64]) -> Bool {
+  free.size <= @free.size
+    and every position, value in free { @packing.free_bounds(position).contains(value) }
+}
+
+spec fn Vector.names_first_outside(self, problem: Problem, free: [F64]) -> Bool {
+  free.size <= @free.size
+    and problem is :out_of_bounds(entry, bounds)
+    and any position in 0..free.size {
+      (every earlier in 0..position { @packing.free_bounds(earlier).contains(free[earlier]) })
+        and @layout.describes(entry, @packing.leaders[position], free[position])
+        and identical(bounds, @packing.free_bounds(position))
+        and not bounds.contains(free[position])
+    }
 }
 
 // Turns a gradient that has a number for each offset into the one that a solver needs. A free value
@@ -261,7 +309,9 @@ fn Vector.check_write(self, start: Size, values: [F64]) fails Problem {
     invariant every k in 0..i {
       match @packing.slots[start + k] {
         :frozen(held) => identical(held, values[k])
-        :free(p) => first_writes.get(p) is some(index) and identical(values[index], values[k])
+        :free(p) => first_writes.get(p) is some(index)
+          and identical(values[index], values[k])
+          and @bounds_at(start + k).contains(values[k])
       }
     }
 
@@ -282,12 +332,12 @@ fn Vector.check_write(self, start: Size, values: [F64]) fails Problem {
   }
 }
 
-// The values, put in the entries from start on, would leave frozen entries as they are and tied
-// entries equal.
+// The values, put in the entries from start on, would be within their bounds, and would leave
+// frozen entries as they are and tied entries equal.
 pub spec fn Vector.can_hold(self, start: Size, values: [F64]) -> Bool {
   start + values.size <= @layout.size and every i in 0..values.size {
     if @position_at(start + i) is some(position) {
-      every j in 0..i {
+      @bounds_at(start + i).contains(values[i]) and every j in 0..i {
         if @position_at(start + j) == position { identical(values[j], values[i]) }
       }
     } else {
@@ -296,14 +346,18 @@ pub spec fn Vector.can_hold(self, start: Size, values: [F64]) -> Bool {
   }
 }
 
-// The problem names a frozen entry that the values would change, or tied ones that they'd make
-// differ.
+// The problem names a frozen entry that the values would change, one that they'd put out of bounds,
+// or tied ones that they'd make differ.
 spec fn Vector.explains(self, problem: Problem, start: Size, values: [F64]) -> Bool {
   start + values.size <= @layout.size and any i in 0..values.size {
     match problem {
       :frozen(entry) => @position_at(start + i) is none
         and @layout.describes(entry, start + i, @value(start + i))
         and not identical(entry.value, values[i])
+      :out_of_bounds(entry, bounds) => @position_at(start + i) is not none
+        and @layout.describes(entry, start + i, values[i])
+        and identical(bounds, @bounds_at(start + i))
+        and not bounds.contains(values[i])
       :tied(one, other) => @position_at(start + i) is some(position) and any k in 0..i {
         @position_at(start + k) == position
           and @layout.describes(one, start + k, values[k])
