@@ -1,6 +1,6 @@
 # flatvec
 
-A flat vector divided into named, nested and shaped parts, with frozen and tied entries left out of the shorter vector that a solver sees. You think in positions, rates and matrices, and the solver gets a `List<F64>`.
+A flat vector divided into named, nested and shaped parts, with frozen and tied entries left out of the shorter vector that a solver sees. You think in positions, rates and matrices, and the solver gets a `List<F64>`, with lists of lower and upper ends if you've declared bounds.
 
 Add it to your program with `stet add PATH/TO/THIS/FOLDER local/flatvec`.
 
@@ -15,6 +15,7 @@ fn declare(positions: Int) -> Declaration {
   ])
   declared.freeze("rates.death", 0.5)
   declared.tie("coupling[0,1]", "coupling[1,0]")
+  declared.bound("rates", 0.0, F64.infinity())
   declared
 }
 
@@ -25,6 +26,7 @@ fn main() {
 
   free = vector.pack()
   Console.print("{free}")  // [1, 2, 0, 0, 3, 0]
+  Console.print("{vector.lower_ends()[2]}")  // 0, for rates.birth
   vector.unpack(free.map(x => x + 10.0))  // Your solver goes here.
 
   Console.print("{vector.get_part("rates")}")  // [10, 0.5]
@@ -38,7 +40,7 @@ fn main() {
 }
 ```
 
-demo/main.stet fits a model with a small solver, grows it and fits it again.
+demo/main.stet fits a model with a small solver, grows it and fits it again, and then fits it within tighter bounds.
 
 ## Parts and names
 
@@ -62,26 +64,34 @@ A call that's refused fails with a `Problem`, which prints as a sentence, and ch
 | `Declaration.new(parts)` | Assigns the offsets. |
 | `tie(a, b)`, `tie_parts(a, b)` | Ties two entries, or two parts of one shape entry by entry. |
 | `freeze(name, value)`, `freeze_part(name, values)` | Freezes entries, and all that's tied to them. |
-| `thaw(name)` | Frees an entry or a part, and all that's tied to it. |
+| `thaw(name)` | Frees an entry or a part, and all that's tied to it. Bounds stay. |
+| `bound(name, lower, upper)` | Keeps an entry, or each entry of a part, between two ends, which are included and may be infinite. Bounding again narrows to the overlap, and tied entries share theirs. |
+| `unbound(name)` | Removes the bounds of an entry or a part, and of all that's tied to it. |
+
+A bound, tie or freeze is refused if it would leave an empty overlap, or a frozen value outside its bounds. An entry without bounds runs from minus infinity to infinity, and only such an entry may be NaN.
 
 | On a `Vector` | What it does |
 |-|-|
-| `Vector.new(declared, fill = 0.0)` | Starts the free entries at `fill`. Later changes to the declaration need a new Vector. |
-| `pack()`, `unpack(free)`, `free_size()` | Gives and takes the solver's vector. |
+| `Vector.new(declared, fill = 0.0)` | Starts the free entries at `fill`, or at the nearest end if that's outside. A bounded entry takes a fill of NaN as 0. Later changes to the declaration need a new Vector. |
+| `pack()`, `unpack(free)`, `free_size()` | Gives and takes the solver's vector. A value outside its bounds is refused. |
+| `lower_ends()`, `upper_ends()` | Gives the solver's limits, with a number for each free position. |
+| `clamped(free)` | For a solver that knows nothing of bounds, returns its vector with each outside value moved to the nearest end. A NaN stays, so `unpack` may still refuse it. |
+| `free_names_at_ends()` | Names the free positions whose value equals a finite end. If a fit leaves any, don't trust it. |
+| `bounds_of(name)` | Returns an entry's `lower` and `upper`, even if it's frozen. |
 | `pack_gradient(gradient)` | Shortens a gradient of the whole vector, adding up tied entries. |
 | `get(name)`, `get_part(name)`, `values()` | Reads an entry, or copies out a part or the whole vector. |
-| `set(name, value)`, `set_part(name, values)`, `set_values(values)` | Writes them, and all that's tied to them. It's refused if a frozen value would change, or tied entries would differ. |
+| `set(name, value)`, `set_part(name, values)`, `set_values(values)` | Writes them, and all that's tied to them. It's refused if a frozen value would change, a value is outside its bounds, or tied entries would differ. |
 | `free_name_at(position)`, `free_names()` | Names the solver's entries. Tied entries go by the first of their names. |
 | `position_of(name)`, `position_at(offset)` | Finds an entry in the solver's vector, or returns none if it's frozen. `position_at` also returns none for an offset outside the vector. |
-| `carry_from(earlier)` | Takes each value from the entry of the same name. It's refused if one would be lost, because its entry is gone, or is now frozen at or tied to another value. |
-| `carry_from_lossy(earlier)` | Carries what it can, and returns a `Loss` for each of the rest. |
+| `carry_from(earlier)` | Takes each value from the entry of the same name. It's refused if one would be lost, because it's out of bounds, or its entry is gone, or is now frozen at or tied to another value. |
+| `carry_from_lossy(earlier)` | Carries what it can, and returns a `Loss` for each of the rest. A value that's out of bounds is moved to the nearest end, unless it's NaN, and is reported too. |
 
 | On the `layout` of either | What it does |
 |-|-|
 | `size`, `name_at(offset)`, `names()` | Counts and names the entries. |
 | `offset_of(name)`, `span_of(name)` | Returns an entry's offset, or a part's `start` and `end`. |
 
-A vector holds up to 2^32 entries, at about 24 bytes each. With 3 million, bench/main.stet packs and unpacks in about 1 ms, and carries all the values over in about 0.6 s. In a hot loop, look offsets up beforehand, and index one copy of `values()`.
+A vector holds up to 2^32 entries, at about 24 bytes each. With 3 million, bench/main.stet packs and unpacks in about 1 ms, and carries all the values over in about 0.6 s. Once any entry is bounded, each takes 16 bytes more, and packing and unpacking those 3 million takes about 7 ms. In a hot loop, look offsets up beforehand, and index one copy of `values()`.
 
 ## What's proved
 
@@ -95,20 +105,30 @@ The proofs are about calls that return, so they don't rule out running out of me
 - A call is refused if its name finds nothing, or finds a part where it needs an entry. Below, calls are taken to have names that they accept.
 
 **Ties and freezes**
-- `tie` joins the chains of its two entries and no others, and freezes both if either was frozen. Two entries are refused just when they're frozen at different values, and the refusal gives each name with its own value.
-- `tie_parts` does the same for every pair in turn. Two parts are refused just when a pair would clash, or their shapes differ at any depth. A refusal for a clash names two entries that the first such pair would join, each with the value that it's really frozen at.
-- `freeze` and `freeze_part` freeze the whole chain of each of their entries, and nothing else. They're refused just when a frozen value would change, tied entries would differ, or the number of values is wrong. Neither they nor a tie ever moves a frozen value, even from 0 to -0.
-- `thaw` frees the whole chain of each of its entries and nothing else, and keeps the ties.
+- `tie` joins the chains of its two entries and no others, and freezes both if either was frozen. They all get the overlap of the two entries' bounds. Two entries are refused just when they're frozen at different values, their bounds don't overlap, or one is frozen outside the other's. The refusal gives each name with its own value or bounds.
+- `tie_parts` does the same for every pair in turn. Two parts are refused just when a pair would clash, or their shapes differ at any depth. A refusal for a clash names two entries that the first such pair would join, each with the value that it's really frozen at or the bounds that it really has, and those do clash.
+- `freeze` and `freeze_part` freeze the whole chain of each of their entries, and nothing else. They're refused just when a frozen value would change, a value is outside its bounds, tied entries would differ, or the number of values is wrong. Neither they nor a tie ever moves a frozen value, even from 0 to -0.
+- `thaw` frees the whole chain of each of its entries and nothing else, and keeps the ties. Neither it nor a freeze changes any bounds.
+
+**Bounds**
+- `bound` narrows the whole chain of each of its entries to the overlap, and changes nothing else. It's refused just when an end is NaN, the lower is above the upper, or an entry would have no overlap or be frozen outside it. In those last two cases it names the first such entry, with what clashes.
+- An overlap has just the values that are within both bounds, and is the same in any order.
+- `unbound` removes the bounds of the whole chain of each of its entries, and changes nothing else.
+- No vector ever holds a value outside its entry's bounds, whether it's free or frozen.
+- `bounds_of`, `lower_ends` and `upper_ends` give the bounds that were declared. NaN aside, a free vector of the right size unpacks just when each value is within its listed ends.
+- A new vector's free entries start at the fill or the nearest end, with a fill of NaN taken as 0 where there are bounds.
+- `clamped` moves each outside value to the nearest end and leaves the rest as they are, and refuses only a wrong size. If there's no NaN, its result unpacks.
+- `free_names_at_ends` names just the free positions whose value equals a finite end, in order.
 
 **Vectors**
-- Unpacking and then packing returns the same free vector, and only one of the wrong size is refused. Packing and then unpacking restores every entry.
+- Unpacking and then packing returns the same free vector, and only one of the wrong size or with a value outside its bounds is refused. The refusal for bounds names the first such position, with its value and bounds. Packing and then unpacking restores every entry.
 - Frozen entries have no position. Other entries share one just when they're tied. Every position belongs to some entry, and goes by the name of its first.
 - Unpacking, setting and carrying never change a frozen value. What's set reads back, and only those entries and their ties change.
-- A refused tie, freeze, thaw, set, unpack or carry changes nothing.
-- A freeze or set that's refused for its values names a frozen entry that it would change, or two tied ones that it would make differ.
+- A refused tie, freeze, thaw, bound, unbound, set, unpack or carry changes nothing.
+- A freeze or set that's refused for its values names a frozen entry that it would change, an entry that it would put outside its bounds, or two tied ones that it would make differ.
 
 **Carries**
-- Two entries are matched just when they have the same name. A carry gives each free position the first earlier value that belongs to it, and leaves the others alone.
+- Two entries are matched just when they have the same name. A carry gives each free position the first earlier value that belongs to it, and leaves the others alone. A lossy carry moves that value to the nearest end if it's outside, and leaves a bounded position alone if it's NaN.
 - `carry_from_lossy` returns a `Loss` for each value that isn't kept and for no other, in order, with its name, value and cause.
 - `carry_from` is never refused when every value can be kept. That it loses nothing is checked on every call.
 
@@ -117,6 +137,7 @@ The proofs are about calls that return, so they don't rule out running out of me
 - Which part a refused declaration names, and which reason it gives.
 - That `scalar`, `matrix` and the like make the parts in the table above, and that the spelling which the proofs use is the table's. Names are compared with a plain listing of generated, nested declarations.
 - That a refused carry names its first loss.
+- Which fault a refused freeze of a part or a set reports if it has several, and which entries a refused `tie_parts` picks if several have bounds that clash.
 - `pack_gradient`, and the wording of refusals and losses.
 
-Generated runs of ties, freezes and thaws are also compared with a plain model, and carries with ones made by hand. Both use 0, -0 and NaN.
+Generated runs of ties, freezes, thaws and bounds are also compared with a plain model, and carries with ones made by hand. Both use 0, -0 and NaN.
