@@ -1,8 +1,8 @@
 # Notes
 
 ## Open questions
-- **May an entry that's bounded from minus infinity to infinity be NaN?** Here it may, since those are the ends of an entry without bounds, and neither a user nor a solver can tell the two apart. Otherwise such bounds would be a way to rule out NaN and nothing else.
-- **Which entries should a refused `tie_parts` name, if only its own earlier pairs would bound the pair that clashes?** Here it names the entries that really have the clashing bounds, as it does for frozen values. So if q[0] is tied to q[1], tying p to q may name p[1] and p[0]. Naming the pair would give q[1] bounds that it doesn't have.
+- **What if a rename leads to an entry that another earlier value also goes to?** Say that a is renamed to b, and the earlier vector has a b too. Here the renamed value takes the entry, since rule 11 says that it arrives, and of two renamed values the first in the earlier vector does. The other is a loss, with the new cause `replaced`, unless the entry ends up with its value anyway. The alternatives are to refuse such renames, or to treat the two as tied, which would let the earlier b win if it came first.
+- **Should the renames be an optional argument of `carry_from` and `carry_from_lossy`?** Here each has a second form, `carry_with_renames` and `carry_with_renames_lossy`. Renames can be refused and `carry_from_lossy` can't, so with an optional argument, a caller that lists its failures would stop compiling even if it gave no renames.
 
 ## Rules that must always hold
 1. Unpacking a free vector and then packing returns the same free vector, unless the unpack is refused.
@@ -10,11 +10,13 @@
 3. Freezing any of the tied entries freezes them all. A solver never sees a frozen entry, and nothing written to a vector changes one.
 4. Tying entries that are frozen at different values is refused, with both names.
 5. Every offset has one name, and that name leads back to it.
-6. When the declaration changes, a value stays with its name, and none is lost without the caller being told.
+6. When the declaration changes, a value stays with its name unless a rename moves or replaces it, and none is lost without the caller being told.
 7. A call that's refused changes nothing.
 8. No vector ever holds a value outside its entry's bounds, however the value got there.
 9. The solver's lists are exact: NaN aside, a free vector of the right size unpacks just when each value is within its listed ends.
 10. Bounds never change a value that's unpacked, set, frozen or carried without the caller being told.
+11. A renamed value arrives just as it would have if its entry had always had the new name.
+12. The order in which renames are listed never changes the resulting vector.
 
 ## Other rules
 - A part's name can't be empty, have `.`, `[` or `]` in it, or be used twice in one group. Names are compared exactly, but an index may have leading zeros, and spaces around it.
@@ -29,7 +31,7 @@
 - Groups have the same shape only if their parts have the same names and shapes, in the same order.
 - A refused `tie_parts` names the first pair that would clash, counting the ties that the pairs before it would have made. If only those ties would give an entry of that pair the frozen value or the bounds that clash, it names the entry that they would come from instead, so both names may be in one part.
 - Bounds include their ends, which may be equal or infinite, and are compared as numbers, so -0 is within 0 to 1. An end can't be NaN, and the lower can't be above the upper, even for a part with no entries. Equal ends don't freeze an entry.
-- An entry without bounds runs from minus infinity to infinity, and only such an entry may be NaN.
+- An entry without bounds runs from minus infinity to infinity, and only such an entry may be NaN. Bounds that are declared with those ends are no bounds.
 - Bounding again narrows an entry to the overlap, and tied entries share the overlap of all their bounds, whatever order things were declared in. If one end is given as both 0 and -0, a lower end is 0 and an upper end is -0.
 - Unbounding removes the bounds of all that's tied to an entry too. Thawing leaves bounds in place.
 - A bound, tie or freeze is refused if it would leave an empty overlap, or a frozen value outside its bounds. The refusal names the entry, or both for a tie, and gives the values or bounds that clash.
@@ -39,7 +41,9 @@
 - Moving a free vector within bounds leaves NaNs as they are, so the result may still be refused by `unpack`.
 - A free position is at an end if its value equals a finite one, as a number.
 - A carry moves only values, and no ties, freezes or bounds.
-- A renamed part counts as one removed and one added. Its values can be moved with `get_part` and `set_part`.
+- A rename gives the name of an entry or a part in the earlier vector, and its name in the new one. The two are matched as two parts of one name are, and an entry with no counterpart counts as removed, even if its old name is still declared. Entries that no rename covers go by name.
+- Renames all apply at once, so two names can be swapped, and renaming a to b and b to c doesn't take a to c.
+- A carry is refused if either name of a rename finds nothing, with that name, or if two renames cover the same earlier entry, with that entry's name, even if they agree. A part with no entries is still found. Of several faults, that of the first rename in the list is reported, and any comes before a loss.
 - In a carry, a new entry keeps the value that it has, unless it's tied to one that's carried. In a lossy carry, a frozen value wins, and newly tied entries take the value that came first in the earlier vector.
-- An earlier value outside a free entry's bounds is a loss. If it's the first for its position, a lossy carry moves it to the nearest end, or if it's NaN, leaves the position as it was. A frozen entry's cause is always frozen, and out of bounds comes before tied.
-- Losses are listed in the order of the earlier vector, and a refused carry names the first.
+- An earlier value outside a free entry's bounds is a loss. If it's the first for its position, a lossy carry moves it to the nearest end, or if it's NaN, leaves the position as it was. A frozen entry's cause is always frozen, and out of bounds comes before replaced and tied.
+- Losses go by their earlier names and are listed in the order of the earlier vector, and a refused carry names the first.
