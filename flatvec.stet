@@ -14,6 +14,7 @@ pub type Count = layout.Count
 pub type Part = layout.Part
 pub type Layout = layout.Layout
 pub type Span = layout.Span
+pub type Rename = layout.Rename
 pub type Declaration = declaration.Declaration
 pub type Vector = vector.Vector
 pub type Bounds = bounds.Bounds
@@ -42,3 +43,6 @@ pub fn group(name: Str, take parts: List<Part>) -> Part { groups(name, [], parts
 pub fn groups(name: Str, shape: [Int], take parts: List<Part>) -> Part {
   Part { name, shape, parts }
 }
+
+// Tells a carry that an entry or a part of the earlier vector has another name in the new one.
+pub fn rename(from: Str, to: Str) -> Rename { Rename { from, to } }

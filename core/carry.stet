@@ -63,6 +63,25 @@ pub fn Vector.carry_from_lossy(edit self, earlier: Vector) -> List<Loss> {
   @losses(earlier, targets)
 }
 
+// Like carry_from, but a value that a rename covers goes to its new name, and not to its old one.
+// It's also refused if a rename's name finds nothing, or if two cover the same earlier entry.
+pub fn Vector.carry_with_renames(edit self, earlier: Vector, renames: [Rename]) fails Problem {
+  before = copy @free
+  if @carry_with_renames_lossy(earlier, renames).first() is some(loss) {
+    @free = before
+    fail :would_lose(loss)
+  }
+}
+
+// Like carry_from_lossy, with the renames of carry_with_renames. A loss goes by its earlier name.
+// This is a call of its own so that the callers of carry_from_lossy have no failure to handle.
+pub fn Vector.carry_with_renames_lossy(edit self, earlier: Vector, renames: [Rename]) -> List<Loss>
+    fails Problem {
+  targets = earlier.layout.renamed_offsets_in(@layout, renames)
+  @take_values(earlier, targets)
+  @losses(earlier, targets)
+}
+
 // `targets` has this vector's offset for each of the earlier one's.
 fn Vector.take_values(edit self, earlier: Vector, targets: [Size?]) {
   require targets.size == earlier.layout.size

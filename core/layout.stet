@@ -1,6 +1,6 @@
 // Assigns offsets to a declaration's parts, and translates between offsets and names.
 
-part accepting, spelling, reading, proofs/names, proofs/parts, proofs/sizes
+part renames, accepting, spelling, reading, proofs/names, proofs/parts, proofs/sizes
 
 import ./problem { Entry, Problem }
 

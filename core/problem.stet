@@ -47,6 +47,7 @@ pub type Problem =
   | out_of_bounds(entry: Entry, bounds: Bounds)
   | bounded_apart(first: BoundedEntry, second: BoundedEntry)
   | frozen_outside(frozen: Entry, bounded: BoundedEntry)
+  | renamed_twice(name: Text)
 
 Problem is Shown {
   fn text(self) -> Text {
@@ -78,6 +79,7 @@ Problem is Shown {
         "can't tie {a.name}, bounded {a.bounds}, to {b.name}, bounded {b.bounds}"
       :frozen_outside(a, b) =>
         "can't tie {a.name}, frozen at {a.value_text()}, to {b.name}, bounded {b.bounds}"
+      :renamed_twice(name) => "{name} is covered by two renames"
     }
   }
 }

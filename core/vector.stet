@@ -5,7 +5,7 @@ part carry, ends
 import ./bounds { Bounds, unbounded }
 import ./declaration { Declaration }
 import ./floats { is_same }
-import ./layout { Layout }
+import ./layout { Layout, Rename }
 import ./packing { Packing }
 import ./problem { Cause, Loss, Problem, check_size }
 

@@ -1,12 +1,5 @@
 import flatvec { Cause, Declaration, Entry, Loss, Part, Vector, group, matrix, scalar, series }
-import ./samples { End, Level, Sample, is_within, names_of, parts_of }
-
-// A vector whose values are 1, 2, 3 and so on.
-fn counting(parts: [Part]) -> Vector {
-  var vector = Vector.new(Declaration.new(parts))
-  vector.unpack(List.filled_by(vector.free_size(), i => F64(i + 1)))
-  vector
-}
+import ./samples { End, Level, Sample, counting, holding, is_within, names_of, parts_of }
 
 test "values follow their names when parts are moved, added and grown" {
   earlier = counting([scalar("k"), matrix("m", 2, 2)])
@@ -52,12 +45,6 @@ test "a loss is refused, or else reported with its cause" {
     "x[3] was 4, and is now tied to an entry with another value",
     "x[4] was 5, and is no longer declared",
   ]
-}
-
-fn holding(parts: [Part], values: [F64]) -> Vector {
-  var vector = Vector.new(Declaration.new(parts))
-  vector.unpack(values)
-  vector
 }
 
 test "a value outside its bounds is refused, or else moved to the nearest end and reported" {

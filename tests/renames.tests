@@ -1,0 +1,141 @@
+import flatvec {
+  Declaration, Entry, Loss, Rename, Vector, array, group, groups, matrix, rename, scalar, series,
+}
+import ./samples { counting, holding, refusal }
+
+fn texts(losses: [Loss]) -> List<Text> { losses.map(loss => "{loss}") }
+
+test "a scalar moves into a group" {
+  earlier = holding([scalar("k"), scalar("w")], [3.0, 4.0])
+  var later = Vector.new(Declaration.new([scalar("w"), group("rates", [scalar("k"), scalar("d")])]))
+  lost = "a value would be lost: k was 3, and is no longer declared"
+  expect refusal(() => later.carry_from(earlier)) == lost
+  expect refusal(() => later.carry_with_renames(earlier, [])) == lost
+
+  later.carry_with_renames(earlier, [rename("k", "rates.k")])
+  expect later.values() == [4.0, 3.0, 0.0]
+}
+
+fn lone_peak() -> Vector {
+  holding([group("peak", [scalar("center"), scalar("width")])], [5.0, 2.0])
+}
+
+fn two_peaks() -> Vector {
+  Vector.new(Declaration.new([groups("peaks", [2], [scalar("center"), scalar("width")])]), 1.0)
+}
+
+test "a lone group becomes one of an array" {
+  var later = two_peaks()
+  later.carry_with_renames(lone_peak(), [rename("peak", "peaks[1]")])
+  expect later.values() == [1.0, 1.0, 5.0, 2.0]
+}
+
+test "a series becomes a shorter row, and the entry with no counterpart is removed" {
+  earlier = counting([series("x", 3)])
+  renames = [rename("x", "m[1]")]
+  var later = Vector.new(Declaration.new([matrix("m", 2, 2)]))
+  expect later.carry_with_renames(earlier, renames) fails :would_lose(Loss {
+    entry: Entry { name: "x[2]", .. },
+    cause: :removed,
+  })
+
+  expect later.values() == [0.0; 4]
+
+  losses = later.carry_with_renames_lossy(earlier, renames)
+  expect later.values() == [0.0, 0.0, 1.0, 2.0]
+  expect texts(losses) == ["x[2] was 3, and is no longer declared"]
+}
+
+test "freezes, ties and bounds apply to renamed values, whose losses go by their earlier names" {
+  earlier = holding([series("x", 4)], [7.0, 3.0, 1.0, -1.0])
+  var declared = Declaration.new([series("y", 4)])
+  declared.tie("y[0]", "y[1]")
+  declared.bound("y[0]", 0.0, 5.0)
+  declared.freeze("y[2]", 2.0)
+  var later = Vector.new(declared)
+  losses = later.carry_with_renames_lossy(earlier, [rename("x", "y")])
+  expect later.values() == [5.0, 5.0, 2.0, -1.0]
+  expect texts(losses) == [
+    "x[0] was 7, and is now out of bounds",
+    "x[1] was 3, and is now tied to an entry with another value",
+    "x[2] was 1, and is now frozen at another value",
+  ]
+}
+
+test "a renamed value isn't also carried to its old name" {
+  var later = Vector.new(Declaration.new([scalar("a"), scalar("b")]), 9.0)
+  later.carry_with_renames(counting([scalar("a")]), [rename("a", "b")])
+  expect later.values() == [9.0, 1.0]
+}
+
+test "an entry with no counterpart doesn't fall back on its old name" {
+  var later = Vector.new(Declaration.new([series("x", 2), series("y", 1)]))
+  losses = later.carry_with_renames_lossy(counting([series("x", 2)]), [rename("x", "y")])
+  expect later.values() == [0.0, 0.0, 1.0]
+  expect texts(losses) == ["x[1] was 2, and is no longer declared"]
+}
+
+test "a new name isn't renamed again, in either order" {
+  renames = [rename("w", "k[0]"), rename("k", "k[2]")]
+  earlier = holding([scalar("k"), scalar("w")], [3.0, 4.0])
+  var later = Vector.new(Declaration.new([series("k", 3)]))
+  later.carry_with_renames(earlier, if each(false, true) { renames.reversed() } else { renames })
+  expect later.values() == [4.0, 0.0, 3.0]
+}
+
+test "two names can be swapped" {
+  parts = [scalar("a"), scalar("b")]
+  var later = Vector.new(Declaration.new(parts))
+  later.carry_with_renames(counting(parts), [rename("a", "b"), rename("b", "a")])
+  expect later.values() == [2.0, 1.0]
+}
+
+test "renamed parts are matched by indexes and inner names, however their own are written" {
+  earlier = counting([groups("g", [2, 2], [scalar("k"), series("x", 1)])])
+  var later = Vector.new(Declaration.new([groups("h", [1, 3], [series("x", 2), scalar("k")])]))
+  losses = later.carry_with_renames_lossy(earlier, [rename("g[ 01 ]", "h[00]")])
+  expect later.values() == [6.0, 0.0, 5.0, 8.0, 0.0, 7.0, 0.0, 0.0, 0.0]
+  expect losses.map(loss => loss.entry.name) == earlier.layout.names()[..4]
+}
+
+test "an entry has no counterpart in a part of another kind" {
+  kinds = [
+    scalar("p"),
+    series("p", 1),
+    array("p", [1, 1]),
+    group("p", [scalar("k")]),
+    groups("p", [1], [scalar("k")]),
+  ]
+  one = each(0..kinds.size)
+  other = each(0..kinds.size)
+  var later = Vector.new(Declaration.new([group("g", [kinds[other]])]))
+  losses = later.carry_with_renames_lossy(counting([kinds[one]]), [rename("p", "g.p")])
+  expect later.values() == [if one == other { 1.0 } else { 0.0 }]
+  expect losses.count(loss => loss.cause is :removed) == if one == other { 0 } else { 1 }
+}
+
+test "a part with no entries is found, and has none for two renames to share" {
+  var later = Vector.new(Declaration.new([series("y", 0), scalar("k")]))
+  renames = [rename("x", "y"), rename("x", "k")]
+  later.carry_with_renames(counting([series("x", 0), scalar("k")]), renames)
+  expect later.values() == [1.0]
+}
+
+test "both carries refuse a name that finds nothing, or an entry that's renamed twice" {
+  whole = rename("peak", "peaks[0]")
+  width = rename("peak.width", "peaks[1].width")
+  cases: List<(List<Rename>, Str)> = [
+    ([rename("pick", "peaks[0]")], `nothing is named "pick"`),
+    ([rename("peak", "peaks[2]")], `nothing is named "peaks[2]"`),
+    ([whole, width], "peak.width is covered by two renames"),
+    ([width, whole], "peak.width is covered by two renames"),
+    ([whole, whole], "peak.center is covered by two renames"),
+    ([rename("peaks[0]", "peaks[1]")], `nothing is named "peaks[0]"`),
+    ([rename("peak", "peak")], `nothing is named "peak"`),
+  ]
+  (renames, message) = cases[each(0..cases.size)]
+  var later = two_peaks()
+  expect refusal(() => later.carry_with_renames(lone_peak(), renames)) == message
+  expect refusal(() => { _ = later.carry_with_renames_lossy(lone_peak(), renames) }) == message
+  expect later.values() == [1.0; 4]
+}
