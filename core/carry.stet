@@ -42,7 +42,7 @@ pub fn Vector.carry_from_lossy(edit self, earlier: Vector) -> List<Loss> {
     @is_carried(old self, earlier, targets)
       and result.size
         == range_list(0, targets.size).count(i => not @keeps(targets[i], earlier.value(i)))
-      and @reports(result, earlier, targets)
+      and @reports(result, earlier, targets, targets)
   }
 
   // Going by names alone, each value is kept or reported, and no loss is made up.
@@ -60,7 +60,7 @@ pub fn Vector.carry_from_lossy(edit self, earlier: Vector) -> List<Loss> {
 
   targets = earlier.layout.offsets_in(@layout)
   @take_values(earlier, targets)
-  @losses(earlier, targets)
+  @losses(earlier, targets, targets)
 }
 
 // Like carry_from, but a value that a rename covers goes to its new name, and not to its old one.
@@ -74,12 +74,14 @@ pub fn Vector.carry_with_renames(edit self, earlier: Vector, renames: [Rename]) 
 }
 
 // Like carry_from_lossy, with the renames of carry_with_renames. A loss goes by its earlier name.
+// If several values go to one entry, the first that's renamed replaces the others.
 // This is a call of its own so that the callers of carry_from_lossy have no failure to handle.
 pub fn Vector.carry_with_renames_lossy(edit self, earlier: Vector, renames: [Rename]) -> List<Loss>
     fails Problem {
-  targets = earlier.layout.renamed_offsets_in(@layout, renames)
-  @take_values(earlier, targets)
-  @losses(earlier, targets)
+  routes = earlier.layout.routes_to(@layout, renames)
+  taken = routes.without_replaced(@layout.size)
+  @take_values(earlier, taken)
+  @losses(earlier, routes.targets, taken)
 }
 
 // `targets` has this vector's offset for each of the earlier one's.
@@ -113,19 +115,20 @@ fn Vector.take_values(edit self, earlier: Vector, targets: [Size?]) {
   }
 }
 
-fn Vector.losses(self, earlier: Vector, targets: [Size?]) -> List<Loss> {
-  require targets.size == earlier.layout.size
+// `taken` is like `targets`, but has none for each entry that a renamed one replaced.
+fn Vector.losses(self, earlier: Vector, targets: [Size?], taken: [Size?]) -> List<Loss> {
+  require targets.size == earlier.layout.size, taken.size == targets.size
 
   claim result.size
     == range_list(0, targets.size).count(i => not @keeps(targets[i], earlier.value(i)))
-  claim @reports(result, earlier, targets)
+  claim @reports(result, earlier, targets, taken)
 
   var losses = List<Loss>()
   for offset, target in targets {
-    invariant @reports(losses, earlier, targets[..offset])
+    invariant @reports(losses, earlier, targets[..offset], taken)
 
     value = earlier.value(offset)
-    if @cause_of_loss(target, value) is some(cause) {
+    if @cause_of_loss(target, value, is_replaced: taken[offset] is none) is some(cause) {
       losses.push(Loss { entry: earlier.layout.entry(offset, value), cause })
     }
   }
@@ -133,11 +136,12 @@ fn Vector.losses(self, earlier: Vector, targets: [Size?]) -> List<Loss> {
   losses
 }
 
-fn Vector.cause_of_loss(self, target: Size?, value: F64) -> Cause? {
+fn Vector.cause_of_loss(self, target: Size?, value: F64, is_replaced: Bool) -> Cause? {
   offset = target else return :removed
   if is_same(@value(offset), value) { return none }
   if @position_at(offset) is none { return :frozen }
-  if @packing.bounds_at(offset).contains(value) { :tied } else { :out_of_bounds }
+  if not @packing.bounds_at(offset).contains(value) { return :out_of_bounds }
+  if is_replaced { :replaced } else { :tied }
 }
 
 // Some entry has this name and this value.
@@ -146,17 +150,24 @@ spec fn Vector.has_entry(self, name: [u8], value: F64) -> Bool {
 }
 
 // There's a loss for each earlier entry that isn't kept, in their order.
-spec fn Vector.reports(self, losses: [Loss], earlier: Vector, targets: [Size?]) -> Bool {
+spec fn Vector.reports(
+  self,
+  losses: [Loss],
+  earlier: Vector,
+  targets: [Size?],
+  taken: [Size?],
+) -> Bool {
   lost = range_list(0, targets.size).filter(i => not @keeps(targets[i], earlier.value(i)))
-  losses.size == lost.size and every k, i in lost {
+  targets.size <= taken.size and losses.size == lost.size and every k, i in lost {
     losses[k].entry.name == earlier.layout.spelled(i)
       and identical(losses[k].entry.value, earlier.value(i))
       and match losses[k].cause {
         :removed => targets[i] is none
         :frozen => targets[i] is some(offset) and @position_at(offset) is none
-        :tied => targets[i] is some(offset)
+        :tied | :replaced => targets[i] is some(offset)
           and @position_at(offset) is not none
           and @bounds_at(offset).contains(earlier.value(i))
+          and (losses[k].cause is :replaced) == (taken[i] is none)
         :out_of_bounds => targets[i] is some(offset)
           and @position_at(offset) is not none
           and not @bounds_at(offset).contains(earlier.value(i))

@@ -20,6 +20,7 @@ pub table Cause | phrase: Str {
   frozen        | "is now frozen at another value"
   tied          | "is now tied to an entry with another value"
   out_of_bounds | "is now out of bounds"
+  replaced      | "is now replaced by a renamed entry"
 }
 
 pub Loss is Shown {

@@ -139,3 +139,44 @@ test "both carries refuse a name that finds nothing, or an entry that's renamed 
   expect refusal(() => { _ = later.carry_with_renames_lossy(lone_peak(), renames) }) == message
   expect later.values() == [1.0; 4]
 }
+
+test "a renamed value replaces the one that had its new name, wherever that came" {
+  gone = each(0, 1)
+  earlier = counting([series("x", 2)])
+  renames = [rename("x[{1 - gone}]", "x[{gone}]")]
+  var later = Vector.new(Declaration.new([series("x", 2)]))
+  expect later.carry_with_renames(earlier, renames) fails :would_lose(Loss { cause: :replaced, .. })
+  expect later.values() == [0.0, 0.0]
+
+  losses = later.carry_with_renames_lossy(earlier, renames)
+  expect later.values() == if gone == 0 { [2.0, 0.0] } else { [0.0, 1.0] }
+  expect texts(losses) == ["x[{gone}] was {gone + 1}, and is now replaced by a renamed entry"]
+}
+
+test "of two values that are renamed to one entry, the first in the earlier vector stands" {
+  renames = [rename("a", "c"), rename("b", "c")]
+  var later = Vector.new(Declaration.new([scalar("c")]))
+  losses = later.carry_with_renames_lossy(
+    counting([scalar("b"), scalar("a")]),
+    if each(false, true) { renames.reversed() } else { renames },
+  )
+  expect later.values() == [1.0]
+  expect texts(losses) == ["a was 2, and is now replaced by a renamed entry"]
+}
+
+test "entries that have the same value can be merged without a loss" {
+  earlier = Vector.new(Declaration.new([scalar("a"), scalar("b"), scalar("c")]), 4.0)
+  var later = Vector.new(Declaration.new([scalar("a")]))
+  later.carry_with_renames(earlier, [rename("b", "a"), rename("c", "a")])
+  expect later.values() == [4.0]
+}
+
+test "a replaced value has no say among tied entries" {
+  parts = [scalar("a"), scalar("b"), scalar("c")]
+  var declared = Declaration.new(parts[..2])
+  declared.tie("a", "b")
+  var later = Vector.new(declared)
+  losses = later.carry_with_renames_lossy(counting(parts), [rename("c", "a")])
+  expect later.values() == [2.0, 2.0]
+  expect losses.map(loss => "{loss.entry.name} {loss.cause.name}") == ["a replaced", "c tied"]
+}
