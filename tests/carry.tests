@@ -1,5 +1,9 @@
-import flatvec { Cause, Declaration, Entry, Loss, Part, Vector, group, matrix, scalar, series }
-import ./samples { End, Level, Sample, counting, holding, is_within, names_of, parts_of }
+import flatvec {
+  Cause, Declaration, Entry, Loss, Part, Rename, Vector, group, groups, matrix, rename, scalar,
+  series,
+}
+import random
+import ./samples { End, Level, Sample, counting, holding, is_within, names_of, parts_of, refusal }
 
 test "values follow their names when parts are moved, added and grown" {
   earlier = counting([scalar("k"), matrix("m", 2, 2)])
@@ -146,30 +150,68 @@ fn marked(parts: [Part], marks: [Mark], levels: [Level; 5]) -> Vector {
 
 fn bits_of(vector: Vector) -> List<u64> { vector.values().map(value => value.bits()) }
 
+fn entries_of(vector: Vector, names: [Text]) -> List<Entry> {
+  values = vector.values()
+  List.filled_by(names.size, i => Entry { name: names[i], value: values[i] })
+}
+
+// The name that a rename gives an entry, by editing its text, or none if it doesn't cover it.
+fn name_after(change: Rename, name: Str) -> Text? {
+  if name == change.from { return change.to }
+  if name.strip_prefix("{change.from}.") is some(inner) { return "{change.to}.{inner}" }
+  rest = try name.strip_prefix(opened(change.from))
+  opened(change.to) + rest
+}
+
+// A part's name, ready for another index, as `x[` or `m[1,` is.
+fn opened(name: Str) -> Text {
+  if name.strip_suffix("]") is some(start) { "{start}," } else { "{name}[" }
+}
+
 // A plain carry, which sets one name at a time and lets the first value for a position stand.
-fn carry_by_hand(edit later: Vector, later_names: [Text], entries: [Entry]) -> List<Loss> {
-  var losses = List<Loss>(), taken = Set<Int>()
-  for entry in entries {
-    if not later_names.has(entry.name) {
+fn carry_by_hand(
+  edit later: Vector,
+  later_names: [Text],
+  entries: [Entry],
+  renames: [Rename] = [],
+) -> List<Loss> {
+  var names = List<Text>(), first_renamed = Map<Text, Int>()
+  for i, entry in entries {
+    if renames.filter_map(change => name_after(change, entry.name)).first() is some(name) {
+      names.push(name)
+      _ = first_renamed.get_or_insert(name, i)
+    } else {
+      names.push(entry.name)
+    }
+  }
+
+  are_replaced =
+    List.filled_by(names.size, i => first_renamed.get(names[i]) is some(first) and first != i)
+  var taken = Set<Int>()
+  for i, name in names {
+    if are_replaced[i] or not later_names.has(name) { continue }
+    if later.position_of(name) is some(position) and not taken.has(position) {
+      taken.add(position)
+      value = entries[i].value
+      bounds = later.bounds_of(name)
+      if is_within(value, bounds.lower, bounds.upper) { later.set(name, value) }
+      if value < bounds.lower { later.set(name, bounds.lower) }
+      if value > bounds.upper { later.set(name, bounds.upper) }
+    }
+  }
+
+  var losses = List<Loss>()
+  for i, entry in entries {
+    if not later_names.has(names[i]) {
       losses.push(Loss { entry, cause: :removed })
-      continue
-    }
-
-    position = later.position_of(entry.name)
-    bounds = later.bounds_of(entry.name)
-    is_outside = not is_within(entry.value, bounds.lower, bounds.upper)
-    if position is some(at) and not taken.has(at) {
-      taken.add(at)
-      if not is_outside { later.set(entry.name, entry.value) }
-      if entry.value < bounds.lower { later.set(entry.name, bounds.lower) }
-      if entry.value > bounds.upper { later.set(entry.name, bounds.upper) }
-    }
-
-    if later.get(entry.name).bits() != entry.value.bits() {
-      cause: Cause = if position is none {
+    } else if later.get(names[i]).bits() != entry.value.bits() {
+      bounds = later.bounds_of(names[i])
+      cause: Cause = if later.position_of(names[i]) is none {
         :frozen
-      } else if is_outside {
+      } else if not is_within(entry.value, bounds.lower, bounds.upper) {
         :out_of_bounds
+      } else if are_replaced[i] {
+        :replaced
       } else {
         :tied
       }
@@ -189,9 +231,7 @@ test "a carry between tied, frozen and bounded vectors agrees with one made by h
   // Two generated declarations may have few names in common, so they're given some more.
   first = [series("x", 3), matrix("m", 2, 2)] + parts_of(samples[0])
   earlier = marked(first, marks[0], levels[0])
-  values = earlier.values()
-  names = names_of(first)
-  entries = List.filled_by(names.size, i => Entry { name: names[i], value: values[i] })
+  entries = entries_of(earlier, names_of(first))
 
   changed = [matrix("m", 2, 3), series("x", 2)] + parts_of(samples[1])
   for second in [first, first.reversed(), changed] {
@@ -206,4 +246,82 @@ test "a carry between tied, frozen and bounded vectors agrees with one made by h
     expect refusal == losses.first()
     expect bits_of(strict) == bits_of(if losses.is_empty() { expected } else { later })
   }
+}
+
+// The name of every entry, and of every part, row and item that has one.
+fn part_names_of(parts: [Part]) -> List<Text> {
+  var names = Set<Text>()
+  for name in names_of(parts) {
+    for at, byte in name.bytes {
+      if byte is '.' | '[' { names.add(name[..at]) }
+      if byte == ',' { names.add("{name[..at]}]") }
+    }
+
+    names.add(name)
+  }
+
+  names.keys()
+}
+
+test "a carry with renames agrees with one made by hand, in any order" (
+  samples: [List<Sample>; 2],
+  marks: [List<Mark>; 2],
+  levels: [[Level; 5]; 2],
+  picks: [(u8, u8)?; 4],
+  seed: u64,
+) {
+  peak = [scalar("k"), series("x", 2)]
+  first = [series("x", 3), matrix("m", 2, 2), group("peak", peak)] + parts_of(samples[0])
+  earlier = marked(first, marks[0], levels[0])
+  entries = entries_of(earlier, names_of(first))
+  old_names = part_names_of(first)
+
+  changed = [matrix("m", 2, 3), series("x", 2), groups("peaks", [2], peak.reversed())]
+  for second in [first, changed + parts_of(samples[1])] {
+    later = marked(second, marks[1], levels[1])
+    new_names = part_names_of(second)
+    renames = picks.filter_map(pick => {
+      (from, to) = try pick
+      rename(old_names[from % old_names.size], new_names[to % new_names.size])
+    })
+
+    var shuffled = copy renames, rng = random.new(seed)
+    rng.shuffle(edit shuffled)
+    var expected = copy later, lossy = copy later, strict = copy later
+    overlaps = entries
+      .filter(entry => renames.count(change => name_after(change, entry.name) is not none) > 1)
+      .map(entry => "{entry.name} is covered by two renames")
+    if overlaps.is_empty() {
+      losses = carry_by_hand(edit expected, names_of(second), entries, renames)
+      expect lossy.carry_with_renames_lossy(earlier, shuffled).map(loss => "{loss}")
+        == losses.map(loss => "{loss}")
+      expect refusal(() => strict.carry_with_renames(earlier, shuffled))
+        == (losses.first().map(loss => "a value would be lost: {loss}") else "not refused")
+      expect bits_of(strict) == bits_of(if losses.is_empty() { expected } else { later })
+    } else {
+      expect overlaps.has(refusal(() => { _ = lossy.carry_with_renames_lossy(earlier, shuffled) }))
+      expect overlaps.has(refusal(() => strict.carry_with_renames(earlier, shuffled)))
+      expect bits_of(strict) == bits_of(later)
+    }
+
+    expect bits_of(lossy) == bits_of(expected)
+  }
+}
+
+test "renamed values arrive as if their entries had always had the new names" (
+  samples: [List<Sample>; 2],
+  marks: [List<Mark>; 2],
+  levels: [[Level; 5]; 2],
+) {
+  inner = [series("x", 3), matrix("m", 2, 2)] + parts_of(samples[0])
+  earlier = marked([scalar("k"), groups("one", [2], inner)], marks[0], levels[0])
+  always = holding([scalar("k"), groups("many", [1, 2], inner)], earlier.values())
+
+  changed = [matrix("m", 2, 3), series("x", 2)] + parts_of(samples[1])
+  var renamed = marked([groups("many", [2, 3], changed), scalar("k")], marks[1], levels[1])
+  var plain = copy renamed
+  losses = renamed.carry_with_renames_lossy(earlier, [rename("one", "many[0]")])
+  expect losses.map(loss => "{loss}".replace("one[", "many[0,"))
+    == plain.carry_from_lossy(always).map(loss => "{loss}")
+  expect bits_of(renamed) == bits_of(plain)
 }
