@@ -2,7 +2,7 @@
 // that is frozen. Then it times those that bounds affect, with every entry bounded. The argument is
 // their side.
 
-import flatvec { Declaration, Vector, matrix }
+import flatvec { Declaration, Vector, matrix, rename }
 
 fn timed<E>(label: Str, work: fn() fails E) fails E {
   start = Clock.monotonic()
@@ -38,6 +38,10 @@ fn main() -> u8 {
   timed("thaw", () => declared.thaw("frozen"))
   var later = Vector.new(declared)
   timed("carry_from", () => later.carry_from(vector))
+  swapped = [rename("m", "tied"), rename("tied", "m")]
+  timed("carry, renamed", () => later.carry_with_renames(vector, swapped))
+  rows = List.filled_by(side, row => rename("m[{row}]", "frozen[{row}]"))
+  timed("rows, lossy", () => { _ = later.carry_with_renames_lossy(vector, rows) })
 
   Console.print("With bounds")
   timed("bound", () => {
