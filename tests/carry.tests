@@ -277,7 +277,9 @@ test "a carry with renames agrees with one made by hand, in any order" (
   old_names = part_names_of(first)
 
   changed = [matrix("m", 2, 3), series("x", 2), groups("peaks", [2], peak.reversed())]
-  for second in [first, changed + parts_of(samples[1])] {
+
+  // The last has so few entries that renames often lead to the same one.
+  for second in [first, changed + parts_of(samples[1]), [series("x", 2)]] {
     later = marked(second, marks[1], levels[1])
     new_names = part_names_of(second)
     renames = picks.filter_map(pick => {
