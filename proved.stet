@@ -1,7 +1,7 @@
 // Laws that take several calls to state. This file is only here for its proofs, and the package's
 // users can't import it.
 
-import ./flatvec { Declaration, Layout, Vector }
+import ./flatvec { Declaration, Layout, Rename, Vector }
 
 // Every offset has a name, and that name leads back to it. So no two offsets have the same one.
 pub fn name_and_look_up(layout: Layout, offset: Int) -> Int? {
@@ -108,4 +108,39 @@ pub fn bound_a_chain(
   var vector = Vector.new(declared)
   vector.unpack(free)
   vector.get(c)
+}
+
+// Carrying with renames gives the same vector as carrying without them from `twin`, whose entries
+// have the earlier values and have always had the new names.
+pub fn carry_as_if_always_named(
+  later: Vector,
+  earlier: Vector,
+  renames: [Rename],
+  twin: Vector,
+) -> ProofOnly<Bool> {
+  claim if succeeds and twin.is_twin_of(earlier, renames) { result }
+
+  var renamed = copy later, plain = copy later
+  _ = renamed.carry_with_renames_lossy(earlier, renames)
+  _ = plain.carry_from_lossy(twin)
+  proof later.twins_carry_alike(earlier, renames, twin, renamed, plain)
+  proof_only(identical(renamed, plain))
+}
+
+// If a list of renames is accepted, so is any other order of it, and they give the same vector.
+pub fn carry_in_another_order(
+  later: Vector,
+  earlier: Vector,
+  renames: [Rename],
+  reordered: [Rename],
+) -> ProofOnly<Bool> {
+  claim if is_permutation(renames, reordered) and earlier.layout.can_rename(later.layout, renames) {
+    succeeds and result
+  }
+
+  proof earlier.layout.routes_ignore_order(later.layout, renames, reordered)
+  var one = copy later, other = copy later
+  _ = one.carry_with_renames_lossy(earlier, renames)
+  _ = other.carry_with_renames_lossy(earlier, reordered)
+  proof_only(identical(one, other))
 }

@@ -66,6 +66,29 @@ pub fn Vector.carry_from_lossy(edit self, earlier: Vector) -> List<Loss> {
 // Like carry_from, but a value that a rename covers goes to its new name, and not to its old one.
 // It's also refused if a rename's name finds nothing, or if two cover the same earlier entry.
 pub fn Vector.carry_with_renames(edit self, earlier: Vector, renames: [Rename]) fails Problem {
+  claim if fails { identical(self, old self) }
+  claim @is_declared_like(old self)
+  claim if earlier.layout.routes_to(@layout, renames) returns routes {
+    if (old self).can_keep_all(earlier, routes.targets) { succeeds }
+  }
+
+  claim if succeeds
+      and earlier.layout.routes_to(@layout, renames) returns routes
+      and routes.without_replaced(@layout.size) returns taken {
+    @is_carried(old self, earlier, taken)
+  }
+
+  // Going by names alone, nothing is lost, and a refusal is about a rename or an earlier entry.
+  claim if not earlier.layout.can_rename(@layout, renames) {
+    fails problem and earlier.layout.faults_renames(problem, @layout, renames)
+  } else if succeeds {
+    every i in 0..earlier.layout.size {
+      @has_entry(new_name(earlier.layout.spelled(i), renames), earlier.value(i))
+    }
+  } else {
+    fails :would_lose(loss) and earlier.has_entry(loss.entry.name, loss.entry.value)
+  }
+
   before = copy @free
   if @carry_with_renames_lossy(earlier, renames).first() is some(loss) {
     @free = before
@@ -78,9 +101,45 @@ pub fn Vector.carry_with_renames(edit self, earlier: Vector, renames: [Rename]) 
 // This is a call of its own so that the callers of carry_from_lossy have no failure to handle.
 pub fn Vector.carry_with_renames_lossy(edit self, earlier: Vector, renames: [Rename]) -> List<Loss>
     fails Problem {
+  claim @is_declared_like(old self)
+  claim succeeds == earlier.layout.can_rename(@layout, renames)
+  claim if fails problem {
+    identical(self, old self) and earlier.layout.faults_renames(problem, @layout, renames)
+  }
+
+  claim if succeeds and earlier.layout.routes_to(@layout, renames) returns routes {
+    if (old self).can_keep_all(earlier, routes.targets) { result.is_empty() }
+  }
+
+  claim if succeeds
+      and earlier.layout.routes_to(@layout, renames) returns routes
+      and routes.without_replaced(@layout.size) returns taken {
+    @is_carried(old self, earlier, taken) and @reports(result, earlier, routes.targets, taken)
+  }
+
+  // Going by names alone, each value is kept under its new name or reported under its earlier one,
+  // and no loss is made up.
+  claim if succeeds {
+    every i in 0..earlier.layout.size {
+      name = earlier.layout.spelled(i)
+      @has_entry(new_name(name, renames), earlier.value(i)) or any loss in result {
+        loss.entry.name == name and identical(loss.entry.value, earlier.value(i))
+      }
+    }
+  }
+
+  claim if succeeds {
+    every loss in result {
+      earlier.has_entry(loss.entry.name, loss.entry.value)
+        and not @has_entry(new_name(loss.entry.name, renames), loss.entry.value)
+    }
+  }
+
   routes = earlier.layout.routes_to(@layout, renames)
   taken = routes.without_replaced(@layout.size)
+  spec before = self
   @take_values(earlier, taken)
+  proof @keeps_all_it_can(before, earlier, routes.targets, taken)
   @losses(earlier, routes.targets, taken)
 }
 
@@ -219,5 +278,13 @@ spec fn Vector.carried(self, position: Int, value: F64) -> F64 {
     bounds.upper
   } else {
     value
+  }
+}
+
+// This has the earlier vector's values, in order, under the names that the renames give them.
+pub spec fn Vector.is_twin_of(self, earlier: Vector, renames: [Rename]) -> Bool {
+  @layout.size == earlier.layout.size and every i in 0..@layout.size {
+    @layout.spelled(i) == new_name(earlier.layout.spelled(i), renames)
+      and identical(@value(i), earlier.value(i))
   }
 }

@@ -1,6 +1,7 @@
 // Assigns offsets to a declaration's parts, and translates between offsets and names.
 
-part renames, accepting, spelling, reading, proofs/names, proofs/parts, proofs/sizes
+part renames, accepting, spelling, reading, renaming
+part proofs/names, proofs/parts, proofs/routes, proofs/sizes, proofs/tails
 
 import ./problem { Entry, Problem }
 

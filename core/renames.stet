@@ -7,15 +7,65 @@ pub data Rename { from: Text, to: Text }
 
 // For each entry of an earlier layout, its offset in a later one, and whether a rename covers it.
 internal data Routes { targets: List<Size?>, is_renamed: List<Bool> }
+  where targets.size == is_renamed.size
 
 // Like offsets_in, but an entry that a rename covers is looked for under its new name.
 internal fn Layout.routes_to(self, other: Layout, renames: [Rename]) -> Routes fails Problem {
+  claim succeeds == @can_rename(other, renames)
+  claim if fails problem { @faults_renames(problem, other, renames) }
+  claim if succeeds {
+    result.targets.size == @size and every offset in 0..@size {
+      other.matches(result.targets[offset], new_name(@spelled(offset), renames))
+        and result.is_renamed[offset] == any rename in renames { rename.covers(@spelled(offset)) }
+    }
+  }
+
   var targets = @offsets_in(other), is_renamed = List.filled(@size, false)
-  for rename in renames {
+  for _done, rename in renames {
+    invariant targets.size == @size and is_renamed.size == @size
+    invariant @can_rename(other, renames[.._done])
+    invariant every i in 0..@size {
+      is_renamed[i] == any each in renames[.._done] { each.covers(@spelled(i)) }
+    }
+
+    invariant every i in 0..@size {
+      other.matches(
+        targets[i],
+        if is_renamed[i] { new_name(@spelled(i), renames) } else { @spelled(i) },
+      )
+    }
+
     earlier = @select(rename.from) else fail :unknown_name(rename.from)
     later = other.select(rename.to) else fail :unknown_name(rename.to)
+    prove every i in 0..@size {
+      rename.covers(@spelled(i)) == (earlier.start <= i < earlier.start + earlier.size)
+    } by {
+      @part_has_its_entries(rename.from, i)
+    }
+
+    proof @part_is_well_formed(rename.from)
+    proof other.part_is_well_formed(rename.to)
+    spec was_renamed = is_renamed
     for offset in earlier.start..earlier.start + earlier.size {
+      invariant targets.size == @size and is_renamed.size == @size
+      invariant every i in 0..@size {
+        if earlier.start <= i < offset {
+          is_renamed[i] and not was_renamed[i]
+        } else {
+          is_renamed[i] == was_renamed[i]
+        }
+      }
+
+      invariant every i in 0..@size {
+        other.matches(
+          targets[i],
+          if is_renamed[i] { new_name(@spelled(i), renames) } else { @spelled(i) },
+        )
+      }
+
       if is_renamed[offset] { fail :renamed_twice(@entry_name(offset)) }
+      prove new_name(@spelled(offset), renames) == rename.applied_to(@spelled(offset))
+      proof @counterpart_has_new_name(other, rename, offset)
       is_renamed[offset] = true
       targets[offset] = earlier.counterpart(offset, later)
     }
@@ -28,8 +78,30 @@ internal fn Layout.routes_to(self, other: Layout, renames: [Rename]) -> Routes f
 // that's replaced there by another, which is the first of them that's renamed. `size` is the later
 // layout's.
 internal fn Routes.without_replaced(self, size: Size) -> List<Size?> {
+  claim result.size == @targets.size and every offset, target in @targets {
+    result[offset] == if @is_replaced(offset) { none } else { target }
+  }
+
+  // No target is left without an entry.
+  claim every target in @targets {
+    if target is not none { result.has(target) }
+  }
+
   var first_renamed = List<Size?>.filled(size, none)
   for offset, target in reverse @targets {
+    invariant first_renamed.size == size
+    invariant every own, found in first_renamed {
+      if found is some(first) {
+        offset <= first < @targets.size and @is_renamed[first] and @targets[first] == own
+      }
+    }
+
+    invariant every i in offset..@targets.size {
+      if @is_renamed[i] and @targets[i] is some(own) {
+        own < size and first_renamed[own] is some(first) and first <= i
+      }
+    }
+
     if @is_renamed[offset] and target is some(own) { first_renamed[own] = offset }
   }
 
@@ -42,13 +114,37 @@ internal fn Routes.without_replaced(self, size: Size) -> List<Size?> {
 // For one of this part's entries, returns the offset of the entry that has the same indexes and
 // inner name in another part, if there is one.
 fn Selection.counterpart(self, offset: Size, other: Selection) -> Size? {
+  proved require @start <= offset < @start + @size, @is_array(), other.is_array()
+
+  spec tail = tail_at(@shape, @group, offset - @start)
+  spec item = item_size(@group)
+  spec other_item = item_size(other.group)
+
+  claim if offset_of_tail(other.shape, other.group, tail) is some(at) {
+    result == other.start + at
+  } else {
+    result is none
+  }
+
   if @shape.size != other.shape.size { return none }
   var rest = offset - @start, stride: Int = @size
   var start: Size = other.start, other_stride: Size = other.size
   for axis, length in @shape {
+    invariant stride == volume(@shape[axis..], item) and 0 <= rest < stride
+    invariant other_stride == volume(other.shape[axis..], other_item)
+    invariant offset_in_item(@shape[axis..], item, rest)
+      == offset_in_item(@shape, item, offset - @start)
+    invariant fit(indexes_at(@shape[axis..], item, rest), other.shape[axis..])
+      == fit(tail.indexes, other.shape)
+    invariant start
+        + start_of(indexes_at(@shape[axis..], item, rest), other.shape[axis..], other_item)
+      == other.start + start_of(tail.indexes, other.shape, other_item)
+
+    proof row_is_inside(0, length, volume(@shape[axis + 1..], item))
     stride /= length
     index = rest / stride
     if index >= other.shape[axis] { return none }
+    proof row_is_inside(index, other.shape[axis], volume(other.shape[axis + 1..], other_item))
     rest %= stride
     other_stride /= other.shape[axis]
     start += index * other_stride
@@ -56,4 +152,8 @@ fn Selection.counterpart(self, offset: Size, other: Selection) -> Size? {
 
   group = @group else return if other.group is none { start } else { none }
   start + try (try other.group).find_entry(group.entry_name(rest))
+}
+
+spec fn Selection.is_array(self) -> Bool {
+  @size == volume(@shape, item_size(@group)) and every length in @shape { length >= 0 }
 }

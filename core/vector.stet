@@ -1,11 +1,11 @@
 // Holds the values of a declaration's entries, and packs and unpacks the free ones.
 
-part carry, ends
+part carry, ends, proofs/carries
 
 import ./bounds { Bounds, unbounded }
 import ./declaration { Declaration }
 import ./floats { is_same }
-import ./layout { Layout, Rename }
+import ./layout { Layout, Rename, new_name }
 import ./packing { Packing }
 import ./problem { Cause, Loss, Problem, check_size }
 

@@ -106,7 +106,7 @@ proof fn offset_leads_back(indexes: [Int], shape: [Int], item_size: Int, inner: 
 }
 
 proof fn step_reads_back(name: Str, indexes: [Int]) {
-  require is_valid_name(name), every index in indexes { 0 <= index <= max_entries }
+  require is_valid_name(name), every index in indexes { 0 <= index <= Int.max_value() }
 
   spec text = spelled_step(name, indexes)
 
@@ -121,7 +121,7 @@ proof fn step_reads_back(name: Str, indexes: [Int]) {
 }
 
 proof fn indexes_read_back(indexes: [Int]) {
-  require not indexes.is_empty(), every index in indexes { 0 <= index <= max_entries }
+  require not indexes.is_empty(), every index in indexes { 0 <= index <= Int.max_value() }
 
   spec digits = signed_decimal(indexes[0])
   spec list = digits + after(',', indexes[1..])
@@ -133,7 +133,7 @@ proof fn indexes_read_back(indexes: [Int]) {
 }
 
 proof fn index_reads_back(index: Int) {
-  require 0 <= index <= max_entries
+  require 0 <= index <= Int.max_value()
 
   spec digits = signed_decimal(index)
 
