@@ -22,7 +22,6 @@ internal fn Layout.routes_to(self, other: Layout, renames: [Rename]) -> Routes f
 
   var targets = @offsets_in(other), is_renamed = List.filled(@size, false)
   for _done, rename in renames {
-    invariant targets.size == @size and is_renamed.size == @size
     invariant @can_rename(other, renames[.._done])
     invariant every i in 0..@size {
       is_renamed[i] == any each in renames[.._done] { each.covers(@spelled(i)) }
@@ -44,10 +43,8 @@ internal fn Layout.routes_to(self, other: Layout, renames: [Rename]) -> Routes f
     }
 
     proof @part_is_well_formed(rename.from)
-    proof other.part_is_well_formed(rename.to)
     spec was_renamed = is_renamed
     for offset in earlier.start..earlier.start + earlier.size {
-      invariant targets.size == @size and is_renamed.size == @size
       invariant every i in 0..@size {
         if earlier.start <= i < offset {
           is_renamed[i] and not was_renamed[i]
@@ -56,15 +53,7 @@ internal fn Layout.routes_to(self, other: Layout, renames: [Rename]) -> Routes f
         }
       }
 
-      invariant every i in 0..@size {
-        other.matches(
-          targets[i],
-          if is_renamed[i] { new_name(@spelled(i), renames) } else { @spelled(i) },
-        )
-      }
-
       if is_renamed[offset] { fail :renamed_twice(@entry_name(offset)) }
-      prove new_name(@spelled(offset), renames) == rename.applied_to(@spelled(offset))
       proof @counterpart_has_new_name(other, rename, offset)
       is_renamed[offset] = true
       targets[offset] = earlier.counterpart(offset, later)
@@ -89,7 +78,6 @@ internal fn Routes.without_replaced(self, size: Size) -> List<Size?> {
 
   var first_renamed = List<Size?>.filled(size, none)
   for offset, target in reverse @targets {
-    invariant first_renamed.size == size
     invariant every own, found in first_renamed {
       if found is some(first) {
         offset <= first < @targets.size and @is_renamed[first] and @targets[first] == own

@@ -20,13 +20,6 @@ proof fn Vector.keeps_all_it_can(
 
   claim every i, target in targets {
     if before.can_keep_all(earlier, targets) { @keeps(target, earlier.value(i)) }
-  } by {
-    if before.can_keep_all(earlier, targets)
-        and target is some(offset)
-        and before.position_at(offset) is some(position) {
-      prove taken.find_where(each => before.leads_to(each, position)) is some(first)
-        and identical(earlier.value(first), earlier.value(i))
-    }
   }
 }
 
@@ -49,18 +42,5 @@ pub proof fn Vector.twins_carry_alike(
     identical(renamed, plain)
   }
 
-  if twin.is_twin_of(earlier, renames)
-      and earlier.layout.routes_to(@layout, renames) returns routes
-      and routes.without_replaced(@layout.size) returns taken
-      and twin.layout.offsets_in(@layout) returns targets
-      and renamed.is_carried(self, earlier, taken)
-      and plain.is_carried(self, twin, targets) {
-    earlier.layout.routes_follow_twin(@layout, renames, twin.layout)
-    prove taken == targets
-    prove every position in 0..@free.size {
-      identical(renamed.free[position], plain.free[position])
-    }
-
-    prove identical(renamed.free, plain.free)
-  }
+  earlier.layout.routes_follow_twin(@layout, renames, twin.layout)
 }

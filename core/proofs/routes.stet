@@ -25,10 +25,6 @@ pub proof fn Layout.routes_ignore_order(
     prove every i in 0..@size { a.targets[i] == b.targets[i] } by {
       other.match_is_unique(a.targets[i], b.targets[i], new_name(@spelled(i), renames))
     }
-
-    prove every i in 0..@size { a.is_renamed[i] == b.is_renamed[i] }
-    prove a.targets == b.targets
-    prove a.is_renamed == b.is_renamed
   }
 }
 
@@ -44,14 +40,6 @@ proof fn Layout.new_names_ignore_order(
       new_name(name, renames) == new_name(name, reordered)
         and (any rename in renames { rename.covers(name) })
           == (any rename in reordered { rename.covers(name) })
-    }
-  }
-
-  if is_permutation(renames, reordered) and @can_rename(other, renames) {
-    permutation_has_same_items(renames, reordered)
-    prove every offset in 0..@size { not is_covered_twice(@spelled(offset), reordered) } by {
-      name = @spelled(offset)
-      permutation_all_pairs(reordered, renames, (a, b) => not (a.covers(name) and b.covers(name)))
     }
   }
 }
@@ -84,14 +72,10 @@ pub proof fn Layout.routes_follow_twin(self, other: Layout, renames: [Rename], t
       if routes.targets[i] is some(own) { twin.entry_named(other.spelled(own)) == i }
     }
 
-    prove every i in 0..@size { targets[i] is none or not routes.is_replaced(i) }
     prove every i in 0..@size { taken[i] == targets[i] }
   }
 }
 
 proof fn Layout.match_is_unique(self, a: Int?, b: Int?, name: [u8]) {
   claim if @matches(a, name) and @matches(b, name) { a == b }
-
-  if @matches(a, name) and a is some(offset) { prove @spelled(offset) == name }
-  if @matches(b, name) and b is some(offset) { prove @spelled(offset) == name }
 }

@@ -54,7 +54,6 @@ proof fn Layout.tail_finds_its_entry(self, name: [u8], tail: Tail) {
 
   if @part_named(name) is some(place) {
     @part_is_well_formed(name)
-    @part_is_inside(name)
     @tail_reads_back(name, tail)
     if offset_of_tail(place.shape, place.group, tail) is some(at) {
       found_entry_has_the_tail(place.shape, place.group, tail)
@@ -149,8 +148,6 @@ proof fn Layout.name_ends_with_tail(self, name: [u8], offset: Int) {
     member = @members[number]
     item = item_size(member.group)
     inner = offset - member.start - start_of(step.indexes, member.shape, item)
-    @part_is_inside(name)
-    prove @member_at(offset) == number
     if member.group is some(group) and rest is some(inner_name) {
       group.part_is_inside(inner_name)
       group.name_ends_with_tail(inner_name, inner)
