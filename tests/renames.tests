@@ -180,3 +180,20 @@ test "a replaced value has no say among tied entries" {
   expect later.values() == [2.0, 2.0]
   expect losses.map(loss => "{loss.entry.name} {loss.cause.name}") == ["a replaced", "c tied"]
 }
+
+test "of several faults, the first rename's is reported, and before any loss" {
+  earlier = counting([scalar("gone"), scalar("a")])
+  renames = [rename("a", "b"), rename("a", "nowhere"), rename("a", "b"), rename("nothing", "b")]
+  var later = Vector.new(Declaration.new([scalar("b")]))
+  expect later.carry_with_renames(earlier, renames) fails :unknown_name("nowhere")
+  expect later.carry_with_renames(earlier, renames.reversed()) fails :unknown_name("nothing")
+}
+
+// This only compiles as long as carry_from_lossy can't fail.
+fn without_failures(work: fn()) { work() }
+
+test "a lossy carry without renames still has no failure to handle" {
+  var later = two_peaks()
+  without_failures(() => { _ = later.carry_from_lossy(lone_peak()) })
+  expect later.values() == [1.0; 4]
+}
