@@ -43,7 +43,7 @@
 - A carry moves only values, and no ties, freezes or bounds.
 - A rename gives the name of an entry or a part in the earlier vector, and its name in the new one. The two are matched as two parts of one name are, and an entry with no counterpart counts as removed, even if its old name is still declared. Entries that no rename covers go by name.
 - Renames all apply at once, so two names can be swapped, and renaming a to b and b to c doesn't take a to c.
-- A carry is refused if either name of a rename finds nothing, with that name, or if two renames cover the same earlier entry, with that entry's name, even if they agree. A part with no entries is still found. Of several faults, that of the first rename in the list is reported, and any comes before a loss.
+- A carry is refused if either name of a rename finds nothing, with that name, or if two renames cover the same earlier entry, with that entry's name, even if they agree. A part with no entries is still found. If several renames are at fault, the first of them in the list is reported, and before any loss.
 - In a carry, a new entry keeps the value that it has, unless it's tied to one that's carried. In a lossy carry, a frozen value wins, and newly tied entries take the value that came first in the earlier vector.
 - An earlier value outside a free entry's bounds is a loss. If it's the first for its position, a lossy carry moves it to the nearest end, or if it's NaN, leaves the position as it was. A frozen entry's cause is always frozen, and out of bounds comes before replaced and tied.
 - Losses go by their earlier names and are listed in the order of the earlier vector, and a refused carry names the first.

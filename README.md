@@ -5,7 +5,7 @@ A flat vector divided into named, nested and shaped parts, with frozen and tied 
 Add it to your program with `stet add PATH/TO/THIS/FOLDER local/flatvec`.
 
 ```stet
-import local/flatvec { Declaration, Vector, group, matrix, scalar, series }
+import local/flatvec { Declaration, Vector, group, matrix, rename, scalar, series }
 
 fn declare(positions: Int) -> Declaration {
   var declared = Declaration.new([
@@ -37,6 +37,15 @@ fn main() {
   var larger = Vector.new(declare(3))
   larger.carry_from(vector)
   Console.print("{larger.values()}")  // [11, 12, 0, 10, 0.5, 10, 13, 13, 10]
+
+  var moved = Vector.new(Declaration.new([matrix("path", 2, 2), series("k", 2), matrix("m", 2, 2)]))
+  moved.carry_with_renames(vector, [
+    rename("position", "path[1]"),
+    rename("rates.birth", "k[0]"),
+    rename("rates.death", "k[1]"),
+    rename("coupling", "m"),
+  ])
+  Console.print("{moved.values()}")  // [0, 0, 11, 12, 10, 0.5, 10, 13, 13, 10]
 }
 ```
 
@@ -85,13 +94,16 @@ A bound, tie or freeze is refused if it would leave an empty overlap, or a froze
 | `position_of(name)`, `position_at(offset)` | Finds an entry in the solver's vector, or returns none if it's frozen. `position_at` also returns none for an offset outside the vector. |
 | `carry_from(earlier)` | Takes each value from the entry of the same name. It's refused if one would be lost, because it's out of bounds, or its entry is gone, or is now frozen at or tied to another value. |
 | `carry_from_lossy(earlier)` | Carries what it can, and returns a `Loss` for each of the rest. A value that's out of bounds is moved to the nearest end, unless it's NaN, and is reported too. |
+| `carry_with_renames(earlier, renames)`, `carry_with_renames_lossy(earlier, renames)` | The same two carries, with a list of `rename(from, to)`. Both are also refused if `from` finds nothing in the earlier vector or `to` finds nothing in this one, or if two renames cover the same earlier entry. |
+
+A rename takes an entry or a part to its new name, and not to its old one. Renaming `peak` to `peaks[0]` takes `peak.width` to `peaks[0].width`, and renaming `x` to `m[1]` takes `x[2]` to `m[1,2]`. The sizes may differ, and an entry with no counterpart counts as removed. Renames all apply at once, in any order, and other entries go by name. A loss goes by its earlier name. If several values go to one entry, it's given the renamed one that came first in the earlier vector, and any other that isn't kept is a loss, with the cause `replaced`, unless the entry is frozen or that value is out of bounds.
 
 | On the `layout` of either | What it does |
 |-|-|
 | `size`, `name_at(offset)`, `names()` | Counts and names the entries. |
 | `offset_of(name)`, `span_of(name)` | Returns an entry's offset, or a part's `start` and `end`. |
 
-A vector holds up to 2^32 entries, at about 24 bytes each. With 3 million, bench/main.stet packs and unpacks in about 1 ms, and carries all the values over in about 0.6 s. Once any entry is bounded, each takes 16 bytes more, and packing and unpacking those 3 million takes about 7 ms. In a hot loop, look offsets up beforehand, and index one copy of `values()`.
+A vector holds up to 2^32 entries, at about 24 bytes each. With 3 million, bench/main.stet packs and unpacks in about 1 ms, and carries all the values over in about 0.6 s, with or without renames. Once any entry is bounded, each takes 16 bytes more, and packing and unpacking those 3 million takes about 7 ms. In a hot loop, look offsets up beforehand, and index one copy of `values()`.
 
 ## What's proved
 
@@ -128,16 +140,23 @@ The proofs are about calls that return, so they don't rule out running out of me
 - A freeze or set that's refused for its values names a frozen entry that it would change, an entry that it would put outside its bounds, or two tied ones that it would make differ.
 
 **Carries**
-- Two entries are matched just when they have the same name. A carry gives each free position the first earlier value that belongs to it, and leaves the others alone. A lossy carry moves that value to the nearest end if it's outside, and leaves a bounded position alone if it's NaN.
+- Without renames, two entries are matched just when they have the same name. A carry gives each free position the first earlier value that belongs to it, and leaves the others alone. A lossy carry moves that value to the nearest end if it's outside, and leaves a bounded position alone if it's NaN.
 - `carry_from_lossy` returns a `Loss` for each value that isn't kept and for no other, in order, with its name, value and cause.
 - `carry_from` is never refused when every value can be kept. That it loses nothing is checked on every call.
+
+**Renames**
+- An earlier entry is matched with the entry that has its new name, if there is one, and with no other. Its new name has `to` in place of `from`, or is its old one if no rename covers it. Of those that are matched with one entry, only the first that's renamed is carried. From there, all that's said of carries above holds, with each loss under its earlier name.
+- A list of renames is refused just when a name finds nothing or two cover the same earlier entry. The refusal gives such a name or entry.
+- A lossy carry with renames gives the same vector as one without, from an earlier vector that has the same values in the same order under the new names. A strict carry that succeeds leaves every value under its new name.
+- If a list of renames is accepted, so is any other order of it, and a lossy carry gives the same vector.
 
 ## What's only tested
 
 - Which part a refused declaration names, and which reason it gives.
 - That `scalar`, `matrix` and the like make the parts in the table above, and that the spelling which the proofs use is the table's. Names are compared with a plain listing of generated, nested declarations.
-- That a refused carry names its first loss.
+- That a refused carry names its first loss, and that a strict carry doesn't depend on the order of its renames.
+- That `rename` keeps its two names in order, and that the new names which the proofs use are the ones described above. They're compared with ones made by editing a name's text.
 - Which fault a refused freeze of a part or a set reports if it has several, and which entries a refused `tie_parts` picks if several have bounds that clash.
 - `pack_gradient`, and the wording of refusals and losses.
 
-Generated runs of ties, freezes, thaws and bounds are also compared with a plain model, and carries with ones made by hand. Both use 0, -0 and NaN.
+Generated runs of ties, freezes, thaws and bounds are also compared with a plain model, and carries, with and without renames, with ones made by hand. Both use 0, -0 and NaN.
