@@ -196,6 +196,9 @@ fn Vector.losses(self, earlier: Vector, targets: [Size?], taken: [Size?]) -> Lis
 }
 
 fn Vector.cause_of_loss(self, target: Size?, value: F64, is_replaced: Bool) -> Cause? {
+  claim (result is none) == @keeps(target, value)
+  claim if result is some(cause) { @is_cause(cause, target, value, is_replaced) }
+
   offset = target else return :removed
   if is_same(@value(offset), value) { return none }
   if @position_at(offset) is none { return :frozen }
@@ -220,17 +223,23 @@ spec fn Vector.reports(
   targets.size <= taken.size and losses.size == lost.size and every k, i in lost {
     losses[k].entry.name == earlier.layout.spelled(i)
       and identical(losses[k].entry.value, earlier.value(i))
-      and match losses[k].cause {
-        :removed => targets[i] is none
-        :frozen => targets[i] is some(offset) and @position_at(offset) is none
-        :tied | :replaced => targets[i] is some(offset)
-          and @position_at(offset) is not none
-          and @bounds_at(offset).contains(earlier.value(i))
-          and (losses[k].cause is :replaced) == (taken[i] is none)
-        :out_of_bounds => targets[i] is some(offset)
-          and @position_at(offset) is not none
-          and not @bounds_at(offset).contains(earlier.value(i))
-      }
+      and @is_cause(losses[k].cause, targets[i], earlier.value(i), taken[i] is none)
+  }
+}
+
+spec fn Vector.is_cause(self, cause: Cause, target: Size?, value: F64, is_replaced: Bool) -> Bool {
+  opaque
+
+  match cause {
+    :removed => target is none
+    :frozen => target is some(offset) and @position_at(offset) is none
+    :tied | :replaced => target is some(offset)
+      and @position_at(offset) is not none
+      and @bounds_at(offset).contains(value)
+      and (cause is :replaced) == is_replaced
+    :out_of_bounds => target is some(offset)
+      and @position_at(offset) is not none
+      and not @bounds_at(offset).contains(value)
   }
 }
 
