@@ -107,14 +107,16 @@ A vector holds up to 2^32 entries, at about 24 bytes each. With 3 million, bench
 
 ## What's proved
 
-The proofs are about calls that return, so they don't rule out running out of memory, or out of stack, which a native build does between 50,000 and 100,000 groups deep. They take the standard library's claims as given, including its union-find's.
+The proofs are about calls that return or are refused. They don't rule out a panic, such as from a bad index inside the package, or running out of memory or stack. A native build runs out of stack between 50,000 and 100,000 groups deep. The proofs take the standard library's claims as given, including its union-find's.
+
+Below, "just when" means in those cases and no others. An entry's *chain* is that entry and all that's tied to it, directly or through others.
 
 **Names**
 - A declaration is refused just when a name is empty, has a dot or a square bracket, or is used twice in a group, an axis is negative, or the vector or a group has more than 2^32 entries.
 - A layout has just the parts that were declared, in order, with no gap or overlap, at any depth.
 - Every offset has one name, and that name leads back to it. A name that `offset_of` accepts is the name of the entry that it finds, apart from spaces and leading zeros in an index.
 - A part's name covers just the entries whose names start that way.
-- A call is refused if its name finds nothing, or finds a part where it needs an entry. Below, calls are taken to have names that they accept.
+- A call is refused if its name finds nothing, or finds a part where it needs an entry. The rules for ties, freezes, bounds and vectors assume that each name finds what the call needs.
 
 **Ties and freezes**
 - `tie` joins the chains of its two entries and no others, and freezes both if either was frozen. They all get the overlap of the two entries' bounds. Two entries are refused just when they're frozen at different values, their bounds don't overlap, or one is frozen outside the other's. The refusal gives each name with its own value or bounds.
@@ -140,23 +142,26 @@ The proofs are about calls that return, so they don't rule out running out of me
 - A freeze or set that's refused for its values names a frozen entry that it would change, an entry that it would put outside its bounds, or two tied ones that it would make differ.
 
 **Carries**
-- Without renames, two entries are matched just when they have the same name. A carry gives each free position the first earlier value that belongs to it, and leaves the others alone. A lossy carry moves that value to the nearest end if it's outside, and leaves a bounded position alone if it's NaN.
-- `carry_from_lossy` returns a `Loss` for each value that isn't kept and for no other, in order, with its name, value and cause.
-- `carry_from` is never refused when every value can be kept. That it loses nothing is checked on every call.
+- Without renames, each earlier value goes to the entry of the same name, if there is one. Tied entries take whichever of their values came first in the earlier vector. An entry keeps its value if it's frozen, or if nothing goes to its chain.
+- A lossy carry moves a value that's out of bounds to the nearest end. If that value is NaN, the entry stays as it was.
+- A lossy carry returns a `Loss` for each value that isn't kept and for no other, in order, with its name, value and cause.
+- `carry_from` is never refused when every value can be kept, and nor is `carry_with_renames` if its renames are accepted. That these two strict carries lose nothing is checked on every call.
 
 **Renames**
-- An earlier entry is matched with the entry that has its new name, if there is one, and with no other. Its new name has `to` in place of `from`, or is its old one if no rename covers it. Of those that are matched with one entry, only the first that's renamed is carried. From there, all that's said of carries above holds, with each loss under its earlier name.
+- A renamed value goes to the entry that has its new name, with `to` in place of `from`, if there is one. It doesn't also go to its old name. Other values go by name.
+- If several values go to one entry, only the renamed one that came first in the earlier vector is carried.
+- Ties, freezes, bounds and losses then work as in any carry, and a loss goes by its earlier name.
 - A list of renames is refused just when a name finds nothing or two cover the same earlier entry. The refusal gives such a name or entry.
-- A lossy carry with renames gives the same vector as one without, from an earlier vector that has the same values in the same order under the new names. A strict carry that succeeds leaves every value under its new name.
+- A lossy carry gives the same vector as if the earlier entries had always had their new names. That comparison is only proved where a declaration could have just those names, in the same order. So it covers `k` to `rates.k`, but not a lone `peak` to `peaks[1]`, which has no `peaks[0]`. The other rules here cover both.
 - If a list of renames is accepted, so is any other order of it, and a lossy carry gives the same vector.
 
 ## What's only tested
 
 - Which part a refused declaration names, and which reason it gives.
 - That `scalar`, `matrix` and the like make the parts in the table above, and that the spelling which the proofs use is the table's. Names are compared with a plain listing of generated, nested declarations.
-- That a refused carry names its first loss, and that a strict carry doesn't depend on the order of its renames.
+- That a refused carry names its first loss, and that a strict carry gives the same vector in any order of its renames.
 - That `rename` keeps its two names in order, and that the new names which the proofs use are the ones described above. They're compared with ones made by editing a name's text.
-- Which fault a refused freeze of a part or a set reports if it has several, and which entries a refused `tie_parts` picks if several have bounds that clash.
+- Which fault is reported when a set, a freeze of a part or a list of renames has several, and which entries a refused `tie_parts` picks if several have bounds that clash.
 - `pack_gradient`, and the wording of refusals and losses.
 
 Generated runs of ties, freezes, thaws and bounds are also compared with a plain model, and carries, with and without renames, with ones made by hand. Both use 0, -0 and NaN.
