@@ -1,7 +1,8 @@
 // What a call allocates should grow no faster than its input.
 
-import flatvec { Declaration, Layout, Part, Vector, array, group, groups, scalar }
+import flatvec { Declaration, Layout, Part, Vector, array, group, groups, rename, scalar }
 import sim
+import ./samples { holding }
 
 test "10,000 nested groups are laid out in a few megabytes" {
   var part = scalar("k")
@@ -49,4 +50,13 @@ test "a declaration that's 16 times as large takes at most 32 times the bytes" {
   growth = each(Growth.all)
   call = each(Call.all)
   expect bytes_for(call, grown(growth, 4096)) <= 32 * bytes_for(call, grown(growth, 256))
+}
+
+test "one peak is carried into 262,144 in a few kilobytes" {
+  peak = [scalar("center"), scalar("width"), scalar("height")]
+  one = holding([group("peak", peak)], [7.0, 2.0, 3.0])
+  var all = Vector.new(Declaration.new([groups("peaks", [262_144], peak)]))
+  renames = [rename("peak", "peaks[7]")]
+  expect sim.bytes_allocated(() => all.carry_with_renames(one, renames)) < 4000
+  expect all.get_part("peaks[7]") == [7.0, 2.0, 3.0]
 }
