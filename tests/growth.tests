@@ -1,6 +1,6 @@
 // What a call allocates should grow no faster than its input.
 
-import flatvec { Declaration, Layout, Part, Vector, array, group, groups, rename, scalar }
+import flatvec { Declaration, Layout, Part, Vector, array, group, groups, rename, scalar, series }
 import sim
 import ./samples { holding }
 
@@ -59,4 +59,54 @@ test "one peak is carried into 262,144 in a few kilobytes" {
   renames = [rename("peak", "peaks[7]")]
   expect sim.bytes_allocated(() => all.carry_with_renames(one, renames)) < 4000
   expect all.get_part("peaks[7]") == [7.0, 2.0, 3.0]
+}
+
+type Carry = strict | lossy | strict_with_renames | lossy_with_renames
+type Mark = plain | bounded | tied | frozen
+
+// What a carry of `x` and `k` allocates, when the new vector also has the part `rest`.
+fn bytes_to_carry(carry: Carry, mark: Mark, values: [F64], to: Str, rest: Part) -> Int {
+  earlier = holding([series("x", values.size - 1), scalar("k")], values)
+  var declared = Declaration.new([
+    group("one", [rest]),
+    series("x", 2),
+    series("y", 2),
+    scalar("k"),
+    group("other", [rest]),
+  ])
+  match mark {
+    :plain => {}
+    :bounded => for name in ["one", "x", "y", "k"] { declared.bound(name, 0.0, 5.0) }
+    :tied => {
+      declared.tie_parts("one", "other")
+      for name in ["x[0]", "y[0]"] { declared.tie(name, "k") }
+    }
+    :frozen => {
+      declared.freeze_part("one", List.filled(declared.layout.span_of("one").size(), 1.0))
+      declared.freeze("k", 1.0)
+    }
+  }
+
+  var later = Vector.new(declared)
+  renames = [rename("x", to)]
+  sim.bytes_allocated(() => {
+    match carry {
+      :strict => later.carry_from(earlier)
+      :lossy => _ = later.carry_from_lossy(earlier)
+      :strict_with_renames => later.carry_with_renames(earlier, renames)
+      :lossy_with_renames => _ = later.carry_with_renames_lossy(earlier, renames)
+    } catch _ {}
+  })
+}
+
+test "what a carry allocates doesn't depend on the size of the vector that it goes into" {
+  carry = each(Carry.all)
+  mark = each(Mark.all)
+
+  // The first can always be kept. The others clash with each mark, or have an entry too many.
+  values: List<F64> = each([1.0, 1.0, 1.0], [F64.nan(), 9.0, 2.0], [1.0, 1.0, 1.0, 1.0])
+  to = each("y", "k", "nothing")
+  growth = each(Growth.deep, :wide)
+  expect bytes_to_carry(carry, mark, values, to, grown(growth, 100))
+    == bytes_to_carry(carry, mark, values, to, grown(growth, 1))
 }
