@@ -1,8 +1,7 @@
 # Notes
 
 ## Open questions
-- **What if a rename leads to an entry that another earlier value also goes to?** Say that a is renamed to b, and the earlier vector has a b too. Here the renamed value takes the entry, since rule 11 says that it arrives, and of two renamed values the first in the earlier vector does. The other is a loss, with the new cause `replaced`, unless the entry ends up with its value anyway. The alternatives are to refuse such renames, or to treat the two as tied, which would let the earlier b win if it came first.
-- **Should the renames be an optional argument of `carry_from` and `carry_from_lossy`?** Here each has a second form, `carry_with_renames` and `carry_with_renames_lossy`. Renames can be refused and `carry_from_lossy` can't, so with an optional argument, a caller that lists its failures would stop compiling even if it gave no renames.
+None.
 
 ## Rules that must always hold
 1. Unpacking a free vector and then packing returns the same free vector, unless the unpack is refused.
@@ -43,6 +42,7 @@
 - A carry moves only values, and no ties, freezes or bounds.
 - A rename gives the name of an entry or a part in the earlier vector, and its name in the new one. The two are matched as two parts of one name are, and an entry with no counterpart counts as removed, even if its old name is still declared. Entries that no rename covers go by name.
 - Renames all apply at once, so two names can be swapped, and renaming a to b and b to c doesn't take a to c.
+- If a rename leads to an entry that another earlier value also goes to, the renamed value takes the entry, even if it can't arrive, since the name now means something else. The other is a loss, unless the entry ends up with its value anyway.
 - A carry is refused if either name of a rename finds nothing, with that name, or if two renames cover the same earlier entry, with that entry's name, even if they agree. A part with no entries is still found. If several renames are at fault, the first of them in the list is reported, and before any loss.
 - In a carry, a new entry keeps the value that it has, unless it's tied to one that's carried. In a lossy carry, a frozen value wins, and newly tied entries take the value that came first in the earlier vector.
 - An earlier value outside a free entry's bounds is a loss. If it's the first for its position, a lossy carry moves it to the nearest end, or if it's NaN, leaves the position as it was. A frozen entry's cause is always frozen, and out of bounds comes before replaced and tied.

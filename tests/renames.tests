@@ -62,6 +62,23 @@ test "freezes, ties and bounds apply to renamed values, whose losses go by their
   ]
 }
 
+test "a small carry that's refused leaves even the entries that are tied to its own" {
+  peak = [scalar("center"), scalar("width"), scalar("height")]
+  earlier = holding([group("peak", peak)], [4.0, 9.0, 3.0])
+  var declared = Declaration.new([groups("peaks", [3], peak)])
+  declared.bound("peaks", 0.0, 5.0)
+  declared.tie("peaks[1].center", "peaks[2].center")
+  var later = Vector.new(declared, 1.0)
+  renames = [rename("peak", "peaks[1]")]
+  lost = "peak.width was 9, and is now out of bounds"
+  expect refusal(() => later.carry_with_renames(earlier, renames))
+    == "a value would be lost: {lost}"
+  expect later.values() == [1.0; 9]
+
+  expect texts(later.carry_with_renames_lossy(earlier, renames)) == [lost]
+  expect later.values() == [1.0, 1.0, 1.0, 4.0, 5.0, 3.0, 4.0, 1.0, 1.0]
+}
+
 test "a renamed value isn't also carried to its old name" {
   var later = Vector.new(Declaration.new([scalar("a"), scalar("b")]), 9.0)
   later.carry_with_renames(counting([scalar("a")]), [rename("a", "b")])
@@ -151,6 +168,17 @@ test "a renamed value replaces the one that had its new name, wherever that came
   losses = later.carry_with_renames_lossy(earlier, renames)
   expect later.values() == if gone == 0 { [2.0, 0.0] } else { [0.0, 1.0] }
   expect texts(losses) == ["x[{gone}] was {gone + 1}, and is now replaced by a renamed entry"]
+}
+
+test "a renamed value replaces another even if it can't arrive itself" {
+  earlier = holding([scalar("a"), scalar("b")], [F64.nan(), 2.0])
+  var declared = Declaration.new([scalar("b")])
+  declared.bound("b", 0.0, 5.0)
+  var later = Vector.new(declared, 1.0)
+  losses = later.carry_with_renames_lossy(earlier, [rename("a", "b")])
+  expect later.values() == [1.0]
+  expect texts(losses)
+    == ["a was NaN, and is now out of bounds", "b was 2, and is now replaced by a renamed entry"]
 }
 
 test "of two values that are renamed to one entry, the first in the earlier vector stands" {
