@@ -16,6 +16,7 @@ None.
 10. Bounds never change a value that's unpacked, set, frozen or carried without the caller being told.
 11. A renamed value arrives just as it would have if its entry had always had the new name.
 12. The order in which renames are listed never changes the resulting vector.
+13. The time that a carry takes goes by the earlier vector and the renames, and not by the size of the vector that it goes into.
 
 ## Other rules
 - A part's name can't be empty, have `.`, `[` or `]` in it, or be used twice in one group. Names are compared exactly, but an index may have leading zeros, and spaces around it.

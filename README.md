@@ -98,6 +98,8 @@ A bound, tie or freeze is refused if it would leave an empty overlap, or a froze
 
 A rename takes an entry or a part to its new name, and not to its old one. Renaming `peak` to `peaks[0]` takes `peak.width` to `peaks[0].width`, and renaming `x` to `m[1]` takes `x[2]` to `m[1,2]`. The sizes may differ, and an entry with no counterpart counts as removed. Renames all apply at once, in any order, and other entries go by name. A loss goes by its earlier name. If several values go to one entry, it's given the renamed one that came first in the earlier vector, and any other that isn't kept is a loss, with the cause `replaced`, unless the entry is frozen or that value is out of bounds.
 
+A carry takes time in step with the earlier vector and the renames, however large the vector that it goes into, so you can gather many small fits into one model.
+
 | On the `layout` of either | What it does |
 |-|-|
 | `size`, `name_at(offset)`, `names()` | Counts and names the entries. |
@@ -162,6 +164,7 @@ Below, "just when" means in those cases and no others. An entry's *chain* is tha
 - That a refused carry names its first loss, and that a strict carry gives the same vector in any order of its renames.
 - That `rename` keeps its two names in order, and that the new names which the proofs use are the ones described above. They're compared with ones made by editing a name's text.
 - Which fault is reported when a set, a freeze of a part or a list of renames has several, and which entries a refused `tie_parts` picks if several have bounds that clash.
+- That a carry's time doesn't depend on the size of the vector that it goes into.
 - `pack_gradient`, and the wording of refusals and losses.
 
 Generated runs of ties, freezes, thaws and bounds are also compared with a plain model, and carries, with and without renames, with ones made by hand. Both use 0, -0 and NaN.

@@ -26,11 +26,8 @@ pub fn Vector.carry_from(edit self, earlier: Vector) fails Problem {
     fails :would_lose(loss) and earlier.has_entry(loss.entry.name, loss.entry.value)
   }
 
-  before = copy @free
-  if @carry_from_lossy(earlier).first() is some(loss) {
-    @free = before
-    fail :would_lose(loss)
-  }
+  targets = earlier.layout.offsets_in(@layout)
+  @take_all_values(earlier, targets, targets)
 }
 
 // Like carry_from, but it carries what it can, and returns what was lost. A frozen entry keeps its
@@ -74,7 +71,7 @@ pub fn Vector.carry_with_renames(edit self, earlier: Vector, renames: [Rename]) 
 
   claim if succeeds
       and earlier.layout.routes_to(@layout, renames) returns routes
-      and routes.without_replaced(@layout.size) returns taken {
+      and routes.without_replaced() returns taken {
     @is_carried(old self, earlier, taken)
   }
 
@@ -89,11 +86,8 @@ pub fn Vector.carry_with_renames(edit self, earlier: Vector, renames: [Rename]) 
     fails :would_lose(loss) and earlier.has_entry(loss.entry.name, loss.entry.value)
   }
 
-  before = copy @free
-  if @carry_with_renames_lossy(earlier, renames).first() is some(loss) {
-    @free = before
-    fail :would_lose(loss)
-  }
+  routes = earlier.layout.routes_to(@layout, renames)
+  @take_all_values(earlier, routes.targets, routes.without_replaced())
 }
 
 // Like carry_from_lossy, with the renames of carry_with_renames. A loss goes by its earlier name.
@@ -113,7 +107,7 @@ pub fn Vector.carry_with_renames_lossy(edit self, earlier: Vector, renames: [Ren
 
   claim if succeeds
       and earlier.layout.routes_to(@layout, renames) returns routes
-      and routes.without_replaced(@layout.size) returns taken {
+      and routes.without_replaced() returns taken {
     @is_carried(old self, earlier, taken) and @reports(result, earlier, routes.targets, taken)
   }
 
@@ -136,11 +130,53 @@ pub fn Vector.carry_with_renames_lossy(edit self, earlier: Vector, renames: [Ren
   }
 
   routes = earlier.layout.routes_to(@layout, renames)
-  taken = routes.without_replaced(@layout.size)
+  taken = routes.without_replaced()
   spec before = self
   @take_values(earlier, taken)
   proof @keeps_all_it_can(before, earlier, routes.targets, taken)
   @losses(earlier, routes.targets, taken)
+}
+
+// Like take_values, but if any value would be lost, it puts back what it changed, and fails.
+fn Vector.take_all_values(edit self, earlier: Vector, targets: [Size?], taken: [Size?])
+    fails Problem {
+  require targets.size == earlier.layout.size, taken.size == targets.size
+
+  claim @is_declared_like(old self)
+  claim if succeeds {
+    @is_carried(old self, earlier, taken)
+      and every i, target in targets { @keeps(target, earlier.value(i)) }
+  } else {
+    identical(self, old self)
+      and fails :would_lose(loss)
+      and earlier.has_entry(loss.entry.name, loss.entry.value)
+  }
+
+  claim if (old self).can_keep_all(earlier, targets) and stands_for(taken, targets) { succeeds }
+
+  had = @values_at(taken)
+  @take_values(earlier, taken)
+  proof @keeps_all_it_can(old self, earlier, targets, taken)
+  if @losses(earlier, targets, taken).first() is some(loss) {
+    for offset, target in taken {
+      invariant every position in 0..@free.size {
+        identical(@free[position], (old @free)[position])
+          or any i in offset..taken.size { (old self).leads_to(taken[i], position) }
+      }
+
+      if target is some(own) and @position_at(own) is some(position) {
+        @free[position] = had[offset]
+      }
+    }
+
+    fail :would_lose(loss)
+  }
+}
+
+// Saves just the values that a carry may overwrite, since this vector may be far larger than the
+// earlier one. The 0 for a missing target is never read.
+fn Vector.values_at(self, targets: [Size?]) -> List<F64> {
+  targets.map(target => if target is some(offset) { @value(offset) } else { 0.0 })
 }
 
 // `targets` has this vector's offset for each of the earlier one's.
@@ -150,7 +186,7 @@ fn Vector.take_values(edit self, earlier: Vector, targets: [Size?]) {
   claim @is_declared_like(old self) and @is_carried(old self, earlier, targets)
 
   // A NaN that can't be carried has to undo what the later values for its position wrote.
-  had: List<F64> = if @packing.has_bounds() { @free } else { [] }
+  had: List<F64> = if @packing.has_bounds() { @values_at(targets) } else { [] }
 
   // Going backward leaves tied entries with the first of their values.
   for offset, target in reverse targets {
@@ -166,7 +202,7 @@ fn Vector.take_values(edit self, earlier: Vector, targets: [Size?]) {
       value = earlier.value(offset)
       bounds = @packing.bounds_at(own)
       @free[position] = if value.is_nan() and not bounds.contains(value) {
-        had[position]
+        had[offset]
       } else {
         bounds.nearest(value)
       }
@@ -263,6 +299,15 @@ spec fn Vector.can_keep_all(self, earlier: Vector, targets: [Size?]) -> Bool {
       @keeps(target, earlier.value(i))
     }
   }
+}
+
+// `taken` leaves out some of the targets, but only where it has the same one for another entry.
+spec fn stands_for(taken: [Size?], targets: [Size?]) -> Bool {
+  taken.size == targets.size
+    and (every i, target in taken { target is none or target == targets[i] })
+    and every target in targets {
+      if target is not none { taken.has(target) }
+    }
 }
 
 // Each free position has what it takes from the first earlier entry that leads to it, or is

@@ -3,6 +3,7 @@
 part renames, accepting, spelling, reading, renaming
 part proofs/names, proofs/parts, proofs/routes, proofs/sizes, proofs/tails
 
+import ./offset_set { OffsetSet }
 import ./problem { Entry, Problem }
 
 // graph.UnionFind, which keeps the ties, takes no more. That many values would fill 32 GiB.

@@ -20,7 +20,7 @@ internal fn Layout.routes_to(self, other: Layout, renames: [Rename]) -> Routes f
     }
   }
 
-  var targets = @offsets_in(other), is_renamed = List.filled(@size, false)
+  var targets = List<Size?>.filled(@size, none), is_renamed = List.filled(@size, false)
   for _done, rename in renames {
     invariant @can_rename(other, renames[.._done])
     invariant every i in 0..@size {
@@ -28,10 +28,7 @@ internal fn Layout.routes_to(self, other: Layout, renames: [Rename]) -> Routes f
     }
 
     invariant every i in 0..@size {
-      other.matches(
-        targets[i],
-        if is_renamed[i] { new_name(@spelled(i), renames) } else { @spelled(i) },
-      )
+      if is_renamed[i] { other.matches(targets[i], new_name(@spelled(i), renames)) }
     }
 
     earlier = @select(rename.from) else fail :unknown_name(rename.from)
@@ -60,13 +57,21 @@ internal fn Layout.routes_to(self, other: Layout, renames: [Rename]) -> Routes f
     }
   }
 
+  for offset in 0..@size {
+    invariant every i in 0..@size {
+      if is_renamed[i] or i < offset { other.matches(targets[i], new_name(@spelled(i), renames)) }
+    }
+
+    proof @names_match(offset, other)
+    if not is_renamed[offset] { targets[offset] = other.find_entry(@entry_name(offset)) }
+  }
+
   Routes { targets, is_renamed }
 }
 
 // Renames can send several entries to one target. This returns the targets with none for each entry
-// that's replaced there by another, which is the first of them that's renamed. `size` is the later
-// layout's.
-internal fn Routes.without_replaced(self, size: Size) -> List<Size?> {
+// that's replaced there by another, which is the first of them that's renamed.
+internal fn Routes.without_replaced(self) -> List<Size?> {
   claim result.size == @targets.size and every offset, target in @targets {
     result[offset] == if @is_replaced(offset) { none } else { target }
   }
@@ -76,27 +81,37 @@ internal fn Routes.without_replaced(self, size: Size) -> List<Size?> {
     if target is not none { result.has(target) }
   }
 
-  var first_renamed = List<Size?>.filled(size, none)
-  for offset, target in reverse @targets {
-    invariant every own, found in first_renamed {
-      if found is some(first) {
-        offset <= first < @targets.size and @is_renamed[first] and @targets[first] == own
+  var taken = copy @targets, claimed = OffsetSet.new()
+  for offset, target in @targets {
+    invariant every own: Size {
+      claimed.has(own) == any i in 0..offset { @is_renamed[i] and @targets[i] == own }
+    }
+
+    invariant every i in 0..taken.size {
+      taken[i] == if i < offset and @is_renamed[i] and @is_replaced(i) { none } else { @targets[i] }
+    }
+
+    invariant every own: Size {
+      if claimed.has(own) {
+        any i in 0..offset { @is_renamed[i] and taken[i] == own }
       }
     }
 
-    invariant every i in offset..@targets.size {
-      if @is_renamed[i] and @targets[i] is some(own) {
-        own < size and first_renamed[own] is some(first) and first <= i
-      }
+    if @is_renamed[offset] and target is some(own) {
+      if claimed.has(own) { taken[offset] = none } else { claimed.add(own) }
     }
-
-    if @is_renamed[offset] and target is some(own) { first_renamed[own] = offset }
   }
 
-  List.filled_by(@targets.size, offset => {
-    own = try @targets[offset]
-    if first_renamed[own] is some(first) and first != offset { none } else { own }
-  })
+  for offset, target in @targets {
+    invariant every i in 0..taken.size {
+      taken[i]
+        == if (i < offset or @is_renamed[i]) and @is_replaced(i) { none } else { @targets[i] }
+    }
+
+    if not @is_renamed[offset] and target is some(own) and claimed.has(own) { taken[offset] = none }
+  }
+
+  taken
 }
 
 // For one of this part's entries, returns the offset of the entry that has the same indexes and

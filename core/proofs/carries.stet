@@ -10,16 +10,13 @@ proof fn Vector.keeps_all_it_can(
   targets: [Size?],
   taken: [Size?],
 ) {
-  require targets.size == earlier.layout.size, taken.size == targets.size
-  require every i, target in taken { target is none or target == targets[i] }
-  require every target in targets {
-    if target is not none { taken.has(target) }
-  }
-
+  require targets.size == earlier.layout.size
   require @is_declared_like(before), @is_carried(before, earlier, taken)
 
   claim every i, target in targets {
-    if before.can_keep_all(earlier, targets) { @keeps(target, earlier.value(i)) }
+    if before.can_keep_all(earlier, targets) and stands_for(taken, targets) {
+      @keeps(target, earlier.value(i))
+    }
   }
 }
 
@@ -35,7 +32,7 @@ pub proof fn Vector.twins_carry_alike(
 
   claim if twin.is_twin_of(earlier, renames)
       and earlier.layout.routes_to(@layout, renames) returns routes
-      and routes.without_replaced(@layout.size) returns taken
+      and routes.without_replaced() returns taken
       and twin.layout.offsets_in(@layout) returns targets
       and renamed.is_carried(self, earlier, taken)
       and plain.is_carried(self, twin, targets) {

@@ -50,7 +50,7 @@ pub proof fn Layout.routes_follow_twin(self, other: Layout, renames: [Rename], t
   claim if twin.size == @size
       and (every i in 0..@size { twin.spelled(i) == new_name(@spelled(i), renames) })
       and @routes_to(other, renames) returns routes
-      and routes.without_replaced(other.size) returns taken
+      and routes.without_replaced() returns taken
       and twin.offsets_in(other) returns targets {
     taken == targets
   }
@@ -58,7 +58,7 @@ pub proof fn Layout.routes_follow_twin(self, other: Layout, renames: [Rename], t
   if twin.size == @size
       and (every i in 0..@size { twin.spelled(i) == new_name(@spelled(i), renames) })
       and @routes_to(other, renames) returns routes
-      and routes.without_replaced(other.size) returns taken
+      and routes.without_replaced() returns taken
       and twin.offsets_in(other) returns targets {
     prove every i in 0..@size { twin.entry_named(twin.spelled(i)) == i } by {
       twin.name_leads_back(i)
