@@ -101,6 +101,18 @@ test "an entry isn't carried into an array or a group that has taken its name" {
   expect later.carry_from(counting([scalar("k")])) fails :would_lose(Loss { cause: :removed, .. })
 }
 
+test "a loss tells a name that's now an array's from one that's gone" {
+  earlier = holding([scalar("k"), scalar("w")], [3.0, 3.0])
+  var later = Vector.new(Declaration.new([series("k", 2)]))
+  lost = "k was 3, and is no longer one entry"
+  expect refusal(() => later.carry_from(earlier)) == "a value would be lost: {lost}"
+
+  losses = later.carry_from_lossy(earlier)
+  expect later.values() == [0.0, 0.0]
+  expect losses.map(loss => "{loss}") == [lost, "w was 3, and is no longer declared"]
+  expect losses.all(loss => loss.cause is :removed)
+}
+
 test "every value stays with its name or is reported" (first: List<Sample>, second: List<Sample>) {
   old_names = names_of(parts_of(first))
   new_names = names_of(parts_of(second))

@@ -43,7 +43,7 @@ test "a series becomes a shorter row, and the entry with no counterpart is remov
 
   losses = later.carry_with_renames_lossy(earlier, renames)
   expect later.values() == [0.0, 0.0, 1.0, 2.0]
-  expect texts(losses) == ["x[2] was 3, and is no longer declared"]
+  expect texts(losses) == ["x[2] was 3, and the new vector has no entry m[1,2]"]
 }
 
 test "freezes, ties and bounds apply to renamed values, whose losses go by their earlier names" {
@@ -89,7 +89,21 @@ test "an entry with no counterpart doesn't fall back on its old name" {
   var later = Vector.new(Declaration.new([series("x", 2), series("y", 1)]))
   losses = later.carry_with_renames_lossy(counting([series("x", 2)]), [rename("x", "y")])
   expect later.values() == [0.0, 0.0, 1.0]
-  expect texts(losses) == ["x[1] was 2, and is no longer declared"]
+  expect texts(losses) == ["x[1] was 2, and the new vector has no entry y[1]"]
+}
+
+test "a renamed entry's loss gives the new name that's missing, and not the old one that isn't" {
+  earlier = counting([series("x", 3)])
+  renames = [rename("x", "y")]
+  var later = Vector.new(Declaration.new([series("x", 3), series("y", 2)]))
+  lost = "x[2] was 3, and the new vector has no entry y[2]"
+  expect refusal(() => later.carry_with_renames(earlier, renames))
+    == "a value would be lost: {lost}"
+
+  losses = later.carry_with_renames_lossy(earlier, renames)
+  expect later.values() == [0.0, 0.0, 0.0, 1.0, 2.0]
+  expect texts(losses) == [lost]
+  expect losses[0].entry == Entry { name: "x[2]", value: 3.0 } and losses[0].cause is :removed
 }
 
 test "a new name isn't renamed again, in either order" {
