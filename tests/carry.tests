@@ -181,12 +181,13 @@ fn opened(name: Str) -> Text {
 }
 
 // A plain carry, which sets one name at a time and lets the first value for a position stand.
+// It returns each loss's cause and sentence.
 fn carry_by_hand(
   edit later: Vector,
   later_names: [Text],
   entries: [Entry],
   renames: [Rename] = [],
-) -> List<Loss> {
+) -> List<(Cause, Text)> {
   var names = List<Text>(), first_renamed = Map<Text, Int>()
   for i, entry in entries {
     if renames.filter_map(change => name_after(change, entry.name)).first() is some(name) {
@@ -212,10 +213,19 @@ fn carry_by_hand(
     }
   }
 
-  var losses = List<Loss>()
+  var losses = List<(Cause, Text)>()
   for i, entry in entries {
+    value = if entry.value.bits() == (-0.0).bits() { "-0" } else { "{entry.value}" }
     if not later_names.has(names[i]) {
-      losses.push(Loss { entry, cause: :removed })
+      phrase = if renames.any(change => name_after(change, entry.name) is not none) {
+        "the new vector has no entry {names[i]}"
+      } else if refusal(() => { _ = later.get_part(entry.name) }) == "not refused" {
+        "is no longer one entry"
+      } else {
+        "is no longer declared"
+      }
+
+      losses.push((:removed, "{entry.name} was {value}, and {phrase}"))
     } else if later.get(names[i]).bits() != entry.value.bits() {
       bounds = later.bounds_of(names[i])
       cause: Cause = if later.position_of(names[i]) is none {
@@ -228,12 +238,14 @@ fn carry_by_hand(
         :tied
       }
 
-      losses.push(Loss { entry, cause })
+      losses.push((cause, "{entry.name} was {value}, and {cause.phrase}"))
     }
   }
 
   losses
 }
+
+fn described(losses: [Loss]) -> List<(Cause, Text)> { losses.map(loss => (loss.cause, "{loss}")) }
 
 test "a carry between tied, frozen and bounded vectors agrees with one made by hand" (
   samples: [List<Sample>; 2],
@@ -249,13 +261,13 @@ test "a carry between tied, frozen and bounded vectors agrees with one made by h
   for second in [first, first.reversed(), changed] {
     later = marked(second, marks[1], levels[1])
     var expected = copy later, lossy = copy later, strict = copy later
-    losses = carry_by_hand(edit expected, names_of(second), entries).map(loss => "{loss}")
-    expect lossy.carry_from_lossy(earlier).map(loss => "{loss}") == losses
+    losses = carry_by_hand(edit expected, names_of(second), entries)
+    expect described(lossy.carry_from_lossy(earlier)) == losses
     expect bits_of(lossy) == bits_of(expected)
 
     var refusal: Text? = none
     strict.carry_from(earlier) catch :would_lose(loss) { refusal = "{loss}" }
-    expect refusal == losses.first()
+    expect refusal == losses.first().map(loss => loss.1)
     expect bits_of(strict) == bits_of(if losses.is_empty() { expected } else { later })
   }
 }
@@ -307,10 +319,9 @@ test "a carry with renames agrees with one made by hand, in any order" (
       .map(entry => "{entry.name} is covered by two renames")
     if overlaps.is_empty() {
       losses = carry_by_hand(edit expected, names_of(second), entries, renames)
-      expect lossy.carry_with_renames_lossy(earlier, shuffled).map(loss => "{loss}")
-        == losses.map(loss => "{loss}")
+      expect described(lossy.carry_with_renames_lossy(earlier, shuffled)) == losses
       expect refusal(() => strict.carry_with_renames(earlier, shuffled))
-        == (losses.first().map(loss => "a value would be lost: {loss}") else "not refused")
+        == (losses.first().map(loss => "a value would be lost: {loss.1}") else "not refused")
       expect bits_of(strict) == bits_of(if losses.is_empty() { expected } else { later })
     } else {
       expect overlaps.has(refusal(() => { _ = lossy.carry_with_renames_lossy(earlier, shuffled) }))
@@ -319,6 +330,33 @@ test "a carry with renames agrees with one made by hand, in any order" (
     }
 
     expect bits_of(lossy) == bits_of(expected)
+  }
+}
+
+// The same name, with spaces and a leading zero at each index.
+fn padded(name: Str) -> Text {
+  name.replace("[", "[ 0").replace(",", " ,0").replace("]", " ]")
+}
+
+test "whatever part is renamed to whatever other, what each loss says of a name is true" (
+  samples: [List<Sample>; 2],
+  picks: (u8, u8),
+) {
+  inner = [scalar("k"), matrix("m", 2, 2)]
+  first = [groups("g", [2, 1], inner), series("x", 2)] + parts_of(samples[0])
+  second =
+    [groups("g", [1, 2], [groups("k", [2], inner)]), matrix("x", 1, 0)] + parts_of(samples[1])
+  earlier = counting(first)
+  entries = entries_of(earlier, names_of(first))
+  old_names = part_names_of(first)
+  new_names = part_names_of(second) + ["x", "x[0]"]
+  from = old_names[picks.0 % old_names.size]
+  to = new_names[picks.1 % new_names.size]
+
+  var later = Vector.new(Declaration.new(second)), expected = copy later
+  losses = carry_by_hand(edit expected, names_of(second), entries, [rename(from, to)])
+  for change in [rename(from, to), rename(padded(from), padded(to))] {
+    expect described(later.carry_with_renames_lossy(earlier, [change])) == losses
   }
 }
 
@@ -335,7 +373,10 @@ test "renamed values arrive as if their entries had always had the new names" (
   var renamed = marked([groups("many", [2, 3], changed), scalar("k")], marks[1], levels[1])
   var plain = copy renamed
   losses = renamed.carry_with_renames_lossy(earlier, [rename("one", "many[0]")])
-  expect losses.map(loss => "{loss}".replace("one[", "many[0,"))
-    == plain.carry_from_lossy(always).map(loss => "{loss}")
+  expect losses.map(loss => {
+    (loss.entry.name.replace("one[", "many[0,"), loss.entry.value.bits(), loss.cause)
+  })
+    == plain.carry_from_lossy(always)
+      .map(loss => (loss.entry.name, loss.entry.value.bits(), loss.cause))
   expect bits_of(renamed) == bits_of(plain)
 }
