@@ -17,6 +17,7 @@ None.
 11. A renamed value arrives just as it would have if its entry had always had the new name.
 12. The order in which renames are listed never changes the resulting vector.
 13. The time that a carry takes goes by the earlier vector and the renames, and not by the size of the vector that it goes into.
+14. What a loss or a refusal says of a name is true.
 
 ## Other rules
 - A part's name can't be empty, have `.`, `[` or `]` in it, or be used twice in one group. Names are compared exactly, but an index may have leading zeros, and spaces around it.
@@ -47,4 +48,5 @@ None.
 - A carry is refused if either name of a rename finds nothing, with that name, or if two renames cover the same earlier entry, with that entry's name, even if they agree. A part with no entries is still found. If several renames are at fault, the first of them in the list is reported, and before any loss.
 - In a carry, a new entry keeps the value that it has, unless it's tied to one that's carried. In a lossy carry, a frozen value wins, and newly tied entries take the value that came first in the earlier vector.
 - An earlier value outside a free entry's bounds is a loss. If it's the first for its position, a lossy carry moves it to the nearest end, or if it's NaN, leaves the position as it was. A frozen entry's cause is always frozen, and out of bounds comes before replaced and tied.
+- If a rename covers a removed entry, its loss says that the new vector has no entry with its new name, which is spelled without spaces or leading zeros in its indexes. If none does, it says that it's no longer one entry if its name now finds an array, a row or a group, even an empty one, and otherwise that it's no longer declared.
 - Losses go by their earlier names and are listed in the order of the earlier vector, and a refused carry names the first.

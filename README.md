@@ -98,6 +98,14 @@ A bound, tie or freeze is refused if it would leave an empty overlap, or a froze
 
 A rename takes an entry or a part to its new name, and not to its old one. Renaming `peak` to `peaks[0]` takes `peak.width` to `peaks[0].width`, and renaming `x` to `m[1]` takes `x[2]` to `m[1,2]`. The sizes may differ, and an entry with no counterpart counts as removed. Renames all apply at once, in any order, and other entries go by name. A loss goes by its earlier name. If several values go to one entry, it's given the renamed one that came first in the earlier vector, and any other that isn't kept is a loss, with the cause `replaced`, unless the entry is frozen or that value is out of bounds.
 
+A `Loss` has the earlier `entry`, with its name and value, and a `cause`, and prints as a sentence. Print that, and not the cause's `phrase`, since a `removed` entry's name may still be declared. The loss's `removal` tells these apart:
+
+| `removal` | When | The sentence |
+|-|-|-|
+| `:no_counterpart(new_name)` | A rename covers the entry. | x[2] was 3, and the new vector has no entry y[2] |
+| `:not_one_entry` | None does, and its name now finds an array or a group. | k was 3, and is no longer one entry |
+| none | Its name finds nothing. Losses with other causes have none too. | w was 3, and is no longer declared |
+
 A carry takes time in step with the earlier vector and the renames, however large the vector that it goes into, so you can gather many small fits into one model.
 
 | On the `layout` of either | What it does |
@@ -147,6 +155,7 @@ Below, "just when" means in those cases and no others. An entry's *chain* is tha
 - Without renames, each earlier value goes to the entry of the same name, if there is one. Tied entries take whichever of their values came first in the earlier vector. An entry keeps its value if it's frozen, or if nothing goes to its chain.
 - A lossy carry moves a value that's out of bounds to the nearest end. If that value is NaN, the entry stays as it was.
 - A lossy carry returns a `Loss` for each value that isn't kept and for no other, in order, with its name, value and cause.
+- A removed entry's loss, whether it's returned or is in a refusal, has the `removal` that the table above gives it. The new vector really has no entry with that name, or with its new name if a rename covers it.
 - `carry_from` is never refused when every value can be kept, and nor is `carry_with_renames` if its renames are accepted. That these two strict carries lose nothing is checked on every call.
 
 **Renames**

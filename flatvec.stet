@@ -22,6 +22,7 @@ pub type Entry = problem.Entry
 pub type BoundedEntry = problem.BoundedEntry
 pub type Loss = problem.Loss
 pub type Cause = problem.Cause
+pub type Removal = problem.Removal
 pub type Problem = problem.Problem
 
 // One number.

@@ -2,6 +2,20 @@
 
 part of vector
 
+// Where a carry sends each of the earlier entries.
+type Plan {
+  targets: [Size?],
+  // Like `targets`, but has none for each entry that a renamed one replaced.
+  taken: [Size?],
+  renames: [Rename],
+  // The number of the rename that covers each entry. It's empty in a carry without renames.
+  renamed_by: [Size?],
+}
+
+fn Plan.by_name(targets: [Size?]) -> Plan {
+  Plan { targets, taken: targets, renames: [], renamed_by: [] }
+}
+
 // Gives each entry the value that its name had in the earlier vector. Entries that are new keep the
 // values they have, unless they're tied to one that isn't. It's refused if any value would be lost.
 pub fn Vector.carry_from(edit self, earlier: Vector) fails Problem {
@@ -23,11 +37,13 @@ pub fn Vector.carry_from(edit self, earlier: Vector) fails Problem {
   claim if succeeds {
     every i in 0..earlier.layout.size { @has_entry(earlier.layout.spelled(i), earlier.value(i)) }
   } else {
-    fails :would_lose(loss) and earlier.has_entry(loss.entry.name, loss.entry.value)
+    fails :would_lose(loss)
+      and earlier.has_entry(loss.entry.name, loss.entry.value)
+      and @layout.bears_out(loss, [])
   }
 
   targets = earlier.layout.offsets_in(@layout)
-  @take_all_values(earlier, targets, targets)
+  @take_all_values(earlier, Plan.by_name(targets))
 }
 
 // Like carry_from, but it carries what it can, and returns what was lost. A frozen entry keeps its
@@ -53,11 +69,12 @@ pub fn Vector.carry_from_lossy(edit self, earlier: Vector) -> List<Loss> {
   claim every loss in result {
     earlier.has_entry(loss.entry.name, loss.entry.value)
       and not @has_entry(loss.entry.name, loss.entry.value)
+      and @layout.bears_out(loss, [])
   }
 
   targets = earlier.layout.offsets_in(@layout)
   @take_values(earlier, targets)
-  @losses(earlier, targets, targets)
+  @losses(earlier, Plan.by_name(targets))
 }
 
 // Like carry_from, but a value that a rename covers goes to its new name, and not to its old one.
@@ -83,11 +100,19 @@ pub fn Vector.carry_with_renames(edit self, earlier: Vector, renames: [Rename]) 
       @has_entry(new_name(earlier.layout.spelled(i), renames), earlier.value(i))
     }
   } else {
-    fails :would_lose(loss) and earlier.has_entry(loss.entry.name, loss.entry.value)
+    fails :would_lose(loss)
+      and earlier.has_entry(loss.entry.name, loss.entry.value)
+      and @layout.bears_out(loss, renames)
   }
 
   routes = earlier.layout.routes_to(@layout, renames)
-  @take_all_values(earlier, routes.targets, routes.without_replaced())
+  taken = routes.without_replaced()
+  @take_all_values(earlier, Plan {
+    targets: routes.targets,
+    taken,
+    renames,
+    renamed_by: routes.renamed_by,
+  })
 }
 
 // Like carry_from_lossy, with the renames of carry_with_renames. A loss goes by its earlier name.
@@ -126,6 +151,7 @@ pub fn Vector.carry_with_renames_lossy(edit self, earlier: Vector, renames: [Ren
     every loss in result {
       earlier.has_entry(loss.entry.name, loss.entry.value)
         and not @has_entry(new_name(loss.entry.name, renames), loss.entry.value)
+        and @layout.bears_out(loss, renames)
     }
   }
 
@@ -134,34 +160,36 @@ pub fn Vector.carry_with_renames_lossy(edit self, earlier: Vector, renames: [Ren
   spec before = self
   @take_values(earlier, taken)
   proof @keeps_all_it_can(before, earlier, routes.targets, taken)
-  @losses(earlier, routes.targets, taken)
+  @losses(earlier, Plan { targets: routes.targets, taken, renames, renamed_by: routes.renamed_by })
 }
 
 // Like take_values, but if any value would be lost, it puts back what it changed, and fails.
-fn Vector.take_all_values(edit self, earlier: Vector, targets: [Size?], taken: [Size?])
-    fails Problem {
-  require targets.size == earlier.layout.size, taken.size == targets.size
+fn Vector.take_all_values(edit self, earlier: Vector, plan: Plan) fails Problem {
+  require plan.targets.size == earlier.layout.size, plan.taken.size == plan.targets.size
 
   claim @is_declared_like(old self)
   claim if succeeds {
-    @is_carried(old self, earlier, taken)
-      and every i, target in targets { @keeps(target, earlier.value(i)) }
+    @is_carried(old self, earlier, plan.taken)
+      and every i, target in plan.targets { @keeps(target, earlier.value(i)) }
   } else {
     identical(self, old self)
       and fails :would_lose(loss)
       and earlier.has_entry(loss.entry.name, loss.entry.value)
+      and if plan.follows_names(earlier.layout, @layout) { @layout.bears_out(loss, plan.renames) }
   }
 
-  claim if (old self).can_keep_all(earlier, targets) and stands_for(taken, targets) { succeeds }
+  claim if (old self).can_keep_all(earlier, plan.targets) and stands_for(plan.taken, plan.targets) {
+    succeeds
+  }
 
-  had = @values_at(taken)
-  @take_values(earlier, taken)
-  proof @keeps_all_it_can(old self, earlier, targets, taken)
-  if @losses(earlier, targets, taken).first() is some(loss) {
-    for offset, target in taken {
+  had = @values_at(plan.taken)
+  @take_values(earlier, plan.taken)
+  proof @keeps_all_it_can(old self, earlier, plan.targets, plan.taken)
+  if @first_loss(earlier, plan) is some(loss) {
+    for offset, target in plan.taken {
       invariant every position in 0..@free.size {
         identical(@free[position], (old @free)[position])
-          or any i in offset..taken.size { (old self).leads_to(taken[i], position) }
+          or any i in offset..plan.taken.size { (old self).leads_to(plan.taken[i], position) }
       }
 
       if target is some(own) and @position_at(own) is some(position) {
@@ -210,25 +238,59 @@ fn Vector.take_values(edit self, earlier: Vector, targets: [Size?]) {
   }
 }
 
-// `taken` is like `targets`, but has none for each entry that a renamed one replaced.
-fn Vector.losses(self, earlier: Vector, targets: [Size?], taken: [Size?]) -> List<Loss> {
-  require targets.size == earlier.layout.size, taken.size == targets.size
+fn Vector.losses(self, earlier: Vector, plan: Plan) -> List<Loss> {
+  require plan.targets.size == earlier.layout.size, plan.taken.size == plan.targets.size
 
   claim result.size
-    == range_list(0, targets.size).count(i => not @keeps(targets[i], earlier.value(i)))
-  claim @reports(result, earlier, targets, taken)
+    == range_list(0, plan.targets.size).count(i => not @keeps(plan.targets[i], earlier.value(i)))
+  claim @reports(result, earlier, plan.targets, plan.taken)
+  claim if plan.follows_names(earlier.layout, @layout) {
+    every loss in result { @layout.bears_out(loss, plan.renames) }
+  }
 
   var losses = List<Loss>()
-  for offset, target in targets {
-    invariant @reports(losses, earlier, targets[..offset], taken)
+  for offset in 0..plan.targets.size {
+    invariant @reports(losses, earlier, plan.targets[..offset], plan.taken)
 
-    value = earlier.value(offset)
-    if @cause_of_loss(target, value, is_replaced: taken[offset] is none) is some(cause) {
-      losses.push(Loss { entry: earlier.layout.entry(offset, value), cause })
-    }
+    if @loss_at(offset, earlier, plan) is some(loss) { losses.push(loss) }
   }
 
   losses
+}
+
+fn Vector.first_loss(self, earlier: Vector, plan: Plan) -> Loss? {
+  require plan.targets.size == earlier.layout.size, plan.taken.size == plan.targets.size
+
+  for offset in 0..plan.targets.size {
+    if @loss_at(offset, earlier, plan) is some(loss) { return loss }
+  }
+
+  none
+}
+
+// Returns the loss of the earlier entry at an offset, or none if its value was kept.
+fn Vector.loss_at(self, offset: Size, earlier: Vector, plan: Plan) -> Loss? {
+  require offset < plan.targets.size
+  require plan.targets.size == earlier.layout.size, plan.taken.size == plan.targets.size
+
+  claim (result is none) == @keeps(plan.targets[offset], earlier.value(offset))
+  claim if result is some(loss) {
+    earlier.layout.describes(loss.entry, offset, earlier.value(offset))
+      and @is_cause(
+        loss.cause,
+        plan.targets[offset],
+        earlier.value(offset),
+        plan.taken[offset] is none,
+      )
+      and if plan.follows_names(earlier.layout, @layout) { @layout.bears_out(loss, plan.renames) }
+  }
+
+  value = earlier.value(offset)
+  cause = try @cause_of_loss(plan.targets[offset], value, is_replaced: plan.taken[offset] is none)
+  entry = earlier.layout.entry(offset, value)
+  if cause is not :removed { return Loss { entry, cause } }
+  number = plan.renamed_by.get(offset) else none
+  Loss { entry, cause, removal: @layout.removal_of(entry.name, plan.renames, number) }
 }
 
 fn Vector.cause_of_loss(self, target: Size?, value: F64, is_replaced: Bool) -> Cause? {
@@ -298,6 +360,14 @@ spec fn Vector.can_keep_all(self, earlier: Vector, targets: [Size?]) -> Bool {
     } else {
       @keeps(target, earlier.value(i))
     }
+  }
+}
+
+spec fn Plan.follows_names(self, earlier: Layout, later: Layout) -> Bool {
+  every i, target in @targets {
+    name = earlier.spelled(i)
+    later.matches(target, new_name(name, @renames))
+      and (@renamed_by.get(i) else none) == @renames.find_where(rename => rename.covers(name))
   }
 }
 

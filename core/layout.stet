@@ -1,10 +1,10 @@
 // Assigns offsets to a declaration's parts, and translates between offsets and names.
 
-part renames, accepting, spelling, reading, renaming
+part renames, new_names, accepting, spelling, reading, renaming
 part proofs/names, proofs/parts, proofs/routes, proofs/sizes, proofs/tails
 
 import ./offset_set { OffsetSet }
-import ./problem { Entry, Problem }
+import ./problem { Entry, Loss, Problem, Removal }
 
 // graph.UnionFind, which keeps the ties, takes no more. That many values would fill 32 GiB.
 const max_entries = 1 << 32

@@ -13,7 +13,18 @@ fn Entry.value_text(self) -> Text {
 }
 
 // A value that couldn't be carried over to a changed declaration.
-pub data Loss { entry: Entry, cause: Cause }
+pub data Loss {
+  entry: Entry,
+  cause: Cause,
+  // Says more about a removed entry whose earlier name may still be declared.
+  removal: Removal? = none,
+}
+
+pub type Removal =
+  // A rename covers the entry, and no entry has the name that it gives it.
+  | no_counterpart(new_name: Text)
+  // No rename covers the entry, and its name now finds an array or a group.
+  | not_one_entry
 
 pub table Cause | phrase: Str {
   removed       | "is no longer declared"
@@ -25,7 +36,12 @@ pub table Cause | phrase: Str {
 
 pub Loss is Shown {
   fn text(self) -> Text {
-    "{@entry.name} was {@entry.value_text()}, and {@cause.phrase}"
+    was = "{@entry.name} was {@entry.value_text()}"
+    match @removal {
+      none => "{was}, and {@cause.phrase}"
+      some(:no_counterpart(new_name)) => "{was}, and the new vector has no entry {new_name}"
+      some(:not_one_entry) => "{was}, and is no longer one entry"
+    }
   }
 }
 

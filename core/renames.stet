@@ -5,9 +5,12 @@ part of layout
 // The name of an entry or a part in an earlier layout, and its name in a later one.
 pub data Rename { from: Text, to: Text }
 
-// For each entry of an earlier layout, its offset in a later one, and whether a rename covers it.
-internal data Routes { targets: List<Size?>, is_renamed: List<Bool> }
-  where targets.size == is_renamed.size
+// For each entry of an earlier layout, its offset in a later one, and the number of the rename that
+// covers it.
+internal data Routes { targets: List<Size?>, renamed_by: List<Size?> }
+  where targets.size == renamed_by.size
+
+fn Routes.is_renamed(self, offset: Int) -> Bool { @renamed_by[offset] is not none }
 
 // Like offsets_in, but an entry that a rename covers is looked for under its new name.
 internal fn Layout.routes_to(self, other: Layout, renames: [Rename]) -> Routes fails Problem {
@@ -16,19 +19,20 @@ internal fn Layout.routes_to(self, other: Layout, renames: [Rename]) -> Routes f
   claim if succeeds {
     result.targets.size == @size and every offset in 0..@size {
       other.matches(result.targets[offset], new_name(@spelled(offset), renames))
-        and result.is_renamed[offset] == any rename in renames { rename.covers(@spelled(offset)) }
+        and result.renamed_by[offset]
+          == renames.find_where(rename => rename.covers(@spelled(offset)))
     }
   }
 
-  var targets = List<Size?>.filled(@size, none), is_renamed = List.filled(@size, false)
-  for _done, rename in renames {
-    invariant @can_rename(other, renames[.._done])
+  var targets = List<Size?>.filled(@size, none), renamed_by = List<Size?>.filled(@size, none)
+  for number, rename in renames {
+    invariant @can_rename(other, renames[..number])
     invariant every i in 0..@size {
-      is_renamed[i] == any each in renames[.._done] { each.covers(@spelled(i)) }
+      renamed_by[i] == renames[..number].find_where(each => each.covers(@spelled(i)))
     }
 
     invariant every i in 0..@size {
-      if is_renamed[i] { other.matches(targets[i], new_name(@spelled(i), renames)) }
+      if renamed_by[i] is not none { other.matches(targets[i], new_name(@spelled(i), renames)) }
     }
 
     earlier = @select(rename.from) else fail :unknown_name(rename.from)
@@ -40,33 +44,35 @@ internal fn Layout.routes_to(self, other: Layout, renames: [Rename]) -> Routes f
     }
 
     proof @part_is_well_formed(rename.from)
-    spec was_renamed = is_renamed
+    spec before = renamed_by
     for offset in earlier.start..earlier.start + earlier.size {
       invariant every i in 0..@size {
         if earlier.start <= i < offset {
-          is_renamed[i] and not was_renamed[i]
+          renamed_by[i] == number and before[i] is none
         } else {
-          is_renamed[i] == was_renamed[i]
+          renamed_by[i] == before[i]
         }
       }
 
-      if is_renamed[offset] { fail :renamed_twice(@entry_name(offset)) }
+      if renamed_by[offset] is not none { fail :renamed_twice(@entry_name(offset)) }
       proof @counterpart_has_new_name(other, rename, offset)
-      is_renamed[offset] = true
+      renamed_by[offset] = number
       targets[offset] = earlier.counterpart(offset, later)
     }
   }
 
   for offset in 0..@size {
     invariant every i in 0..@size {
-      if is_renamed[i] or i < offset { other.matches(targets[i], new_name(@spelled(i), renames)) }
+      if renamed_by[i] is not none or i < offset {
+        other.matches(targets[i], new_name(@spelled(i), renames))
+      }
     }
 
     proof @names_match(offset, other)
-    if not is_renamed[offset] { targets[offset] = other.find_entry(@entry_name(offset)) }
+    if renamed_by[offset] is none { targets[offset] = other.find_entry(@entry_name(offset)) }
   }
 
-  Routes { targets, is_renamed }
+  Routes { targets, renamed_by }
 }
 
 // Renames can send several entries to one target. This returns the targets with none for each entry
@@ -84,20 +90,20 @@ internal fn Routes.without_replaced(self) -> List<Size?> {
   var taken = copy @targets, claimed = OffsetSet.new()
   for offset, target in @targets {
     invariant every own: Size {
-      claimed.has(own) == any i in 0..offset { @is_renamed[i] and @targets[i] == own }
+      claimed.has(own) == any i in 0..offset { @is_renamed(i) and @targets[i] == own }
     }
 
     invariant every i in 0..taken.size {
-      taken[i] == if i < offset and @is_renamed[i] and @is_replaced(i) { none } else { @targets[i] }
+      taken[i] == if i < offset and @is_renamed(i) and @is_replaced(i) { none } else { @targets[i] }
     }
 
     invariant every own: Size {
       if claimed.has(own) {
-        any i in 0..offset { @is_renamed[i] and taken[i] == own }
+        any i in 0..offset { @is_renamed(i) and taken[i] == own }
       }
     }
 
-    if @is_renamed[offset] and target is some(own) {
+    if @is_renamed(offset) and target is some(own) {
       if claimed.has(own) { taken[offset] = none } else { claimed.add(own) }
     }
   }
@@ -105,13 +111,24 @@ internal fn Routes.without_replaced(self) -> List<Size?> {
   for offset, target in @targets {
     invariant every i in 0..taken.size {
       taken[i]
-        == if (i < offset or @is_renamed[i]) and @is_replaced(i) { none } else { @targets[i] }
+        == if (i < offset or @is_renamed(i)) and @is_replaced(i) { none } else { @targets[i] }
     }
 
-    if not @is_renamed[offset] and target is some(own) and claimed.has(own) { taken[offset] = none }
+    if not @is_renamed(offset) and target is some(own) and claimed.has(own) { taken[offset] = none }
   }
 
   taken
+}
+
+// Says why this layout has no place for an earlier entry, unless it's just that its name is gone.
+// `number` is that of the rename that covers it.
+internal fn Layout.removal_of(self, name: Str, renames: [Rename], number: Size?) -> Removal? {
+  claim if number == renames.find_where(rename => rename.covers(name)) {
+    @is_removal(result, name, renames)
+  }
+
+  if number is some(own) { return :no_counterpart(renames[own].new_name_of(name)) }
+  if @select(name) is none { none } else { :not_one_entry }
 }
 
 // For one of this part's entries, returns the offset of the entry that has the same indexes and

@@ -6,6 +6,11 @@ part of layout
 // the inner name `x[0]`.
 spec data Tail { indexes: List<Int>, inner: List<u8>? }
 
+spec fn Tail.is_made_of(self, indexes: [Int], inner: Str?) -> Bool {
+  @indexes == indexes
+    and if inner is some(name) { @inner is some(own) and own == name } else { @inner is none }
+}
+
 spec fn tail_after(entry_name: [u8], part_name: [u8]) -> Tail? {
   decreases part_name.size
 
@@ -85,12 +90,33 @@ pub spec fn Layout.faults_renames(
   }
 }
 
+// What the loss says of a name is true of this layout, which is the later one.
+pub spec fn Layout.bears_out(self, loss: Loss, renames: [Rename]) -> Bool {
+  if loss.cause is :removed {
+    @matches(none, new_name(loss.entry.name, renames))
+      and @is_removal(loss.removal, loss.entry.name, renames)
+  } else {
+    loss.removal is none
+  }
+}
+
+// This is what's to be said of an earlier entry that has no place in this layout.
+spec fn Layout.is_removal(self, removal: Removal?, name: [u8], renames: [Rename]) -> Bool {
+  if any rename in renames { rename.covers(name) } {
+    removal is some(:no_counterpart(missing)) and missing == new_name(name, renames)
+  } else if @part_named(name) is not none {
+    removal is some(:not_one_entry)
+  } else {
+    removal is none
+  }
+}
+
 // Another entry has the same target, and is renamed. It comes first, or this one isn't renamed.
 pub spec fn Routes.is_replaced(self, offset: Int) -> Bool {
   any other in 0..@targets.size {
     @targets[other] == @targets[offset]
-      and @is_renamed[other]
-      and (other < offset or not @is_renamed[offset])
+      and @is_renamed(other)
+      and (other < offset or not @is_renamed(offset))
   }
 }
 

@@ -62,6 +62,7 @@ test "a value outside its bounds is refused, or else moved to the nearest end an
   expect later.carry_from(earlier) fails :would_lose(Loss {
     entry: Entry { name: "a", .. },
     cause: :out_of_bounds,
+    ..,
   })
 
   expect later.values() == [0.0; 4]

@@ -37,6 +37,7 @@ test "a series becomes a shorter row, and the entry with no counterpart is remov
   expect later.carry_with_renames(earlier, renames) fails :would_lose(Loss {
     entry: Entry { name: "x[2]", .. },
     cause: :removed,
+    removal: some(:no_counterpart("m[1,2]")),
   })
 
   expect later.values() == [0.0; 4]

@@ -15,7 +15,7 @@ pub proof fn Layout.routes_ignore_order(
   claim if is_permutation(renames, reordered)
       and @routes_to(other, renames) returns a
       and @routes_to(other, reordered) returns b {
-    identical(a, b)
+    a.targets == b.targets and every i in 0..@size { a.is_renamed(i) == b.is_renamed(i) }
   }
 
   @new_names_ignore_order(other, renames, reordered)
