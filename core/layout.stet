@@ -258,11 +258,23 @@ pub fn Layout.span_of(self, name: Str) -> Span fails Problem {
 // entry.
 internal fn Layout.offsets_in(self, other: Layout) -> List<Size?> {
   claim result.size == @size
-  claim every offset, found in result { other.matches(found, @spelled(offset)) } by {
-    @names_match(offset, other)
-  }
+  claim every offset, found in result { other.matches(found, @spelled(offset)) }
 
-  List.filled_by(@size, offset => other.find_entry(@entry_name(offset)))
+  List.filled_by(@size, offset => @offset_in(other, offset))
+}
+
+// Like offsets_in, for one entry. Matching its indexes is quicker than spelling and reading them.
+fn Layout.offset_in(self, other: Layout, offset: Size) -> Size? {
+  require offset < @size
+
+  claim other.matches(result, @spelled(offset))
+
+  number = @members.partition_point(each => each.start + each.size <= offset)
+  member = @members[number]
+  prove member.covers(offset) and @member_at(offset) == number
+  proof @namesake_is_counterpart(other, number, offset)
+  namesake = other.members[try other.member_numbers.get(member.name)]
+  member.whole().counterpart(offset, namesake.whole())
 }
 
 fn Layout.find_entry(self, name: Str) -> Size? {

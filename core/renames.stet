@@ -68,8 +68,7 @@ internal fn Layout.routes_to(self, other: Layout, renames: [Rename]) -> Routes f
       }
     }
 
-    proof @names_match(offset, other)
-    if renamed_by[offset] is none { targets[offset] = other.find_entry(@entry_name(offset)) }
+    if renamed_by[offset] is none { targets[offset] = @offset_in(other, offset) }
   }
 
   Routes { targets, renamed_by }

@@ -35,6 +35,30 @@ proof fn Layout.counterpart_has_new_name(self, other: Layout, rename: Rename, of
   }
 }
 
+// An entry keeps its name just if it has a counterpart in the member that has its member's name.
+proof fn Layout.namesake_is_counterpart(self, other: Layout, number: Int, offset: Int) {
+  require 0 <= offset < @size, @member_at(offset) == number
+
+  spec member = @members[number]
+  spec tail = tail_at(member.shape, member.group, offset - member.start)
+
+  claim other.matches(
+    if other.member_numbers.get(member.name) is some(own)
+        and offset_of_tail(other.members[own].shape, other.members[own].group, tail) is some(at) {
+      other.members[own].start + at
+    } else {
+      none
+    },
+    @spelled(offset),
+  )
+
+  @names_match(offset, other)
+  indexes_lead_back(member.shape, item_size(member.group), offset - member.start)
+  step_reads_back(member.name, tail.indexes)
+  prove other.members.find_where(each => each.name == member.name)
+    == other.member_numbers.get(member.name)
+}
+
 // Looking a tail up in a part finds just the entry whose name is the part's with that tail.
 proof fn Layout.tail_finds_its_entry(self, name: [u8], tail: Tail) {
   require @part_named(name) is not none
