@@ -157,19 +157,39 @@ test "both carries refuse a name that finds nothing, or an entry that's renamed 
   whole = rename("peak", "peaks[0]")
   width = rename("peak.width", "peaks[1].width")
   cases: List<(List<Rename>, Str)> = [
-    ([rename("pick", "peaks[0]")], `nothing is named "pick"`),
-    ([rename("peak", "peaks[2]")], `nothing is named "peaks[2]"`),
+    ([rename("pick", "peaks[0]")], `the earlier vector has nothing named "pick"`),
+    ([rename("peak", "peaks[2]")], `the new vector has nothing named "peaks[2]"`),
     ([whole, width], "peak.width is covered by two renames"),
     ([width, whole], "peak.width is covered by two renames"),
     ([whole, whole], "peak.center is covered by two renames"),
-    ([rename("peaks[0]", "peaks[1]")], `nothing is named "peaks[0]"`),
-    ([rename("peak", "peak")], `nothing is named "peak"`),
+    ([rename("peaks[0]", "peaks[1]")], `the earlier vector has nothing named "peaks[0]"`),
+    ([rename("peak", "peak")], `the new vector has nothing named "peak"`),
   ]
   (renames, message) = cases[each(0..cases.size)]
   var later = two_peaks()
   expect refusal(() => later.carry_with_renames(lone_peak(), renames)) == message
   expect refusal(() => { _ = later.carry_with_renames_lossy(lone_peak(), renames) }) == message
   expect later.values() == [1.0; 4]
+}
+
+fn peaks(count: Int) -> Vector {
+  counting([groups("peaks", [count], [scalar("center"), scalar("width"), scalar("height")])])
+}
+
+test "a refused rename says which vector lacks the name, and the earlier one if both do" {
+  (had, has, from, to, message) = each(
+    (3, 2, "peaks[2]", "peaks[2]", `the new vector has nothing named "peaks[2]"`),
+    (2, 3, "peaks[2]", "peaks[2]", `the earlier vector has nothing named "peaks[2]"`),
+    (3, 2, "peaks[3]", "peaks[4]", `the earlier vector has nothing named "peaks[3]"`),
+  )
+  renames = [rename(from, to)]
+  earlier = peaks(had)
+  var later = peaks(has)
+  expect refusal(() => later.carry_with_renames(earlier, renames)) == message
+  expect refusal(() => { _ = later.carry_with_renames_lossy(earlier, renames) }) == message
+  for vector in [earlier, later] {
+    expect refusal(() => { _ = vector.get_part("peaks[3]") }) == `nothing is named "peaks[3]"`
+  }
 }
 
 test "a renamed value replaces the one that had its new name, wherever that came" {
