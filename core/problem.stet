@@ -65,6 +65,8 @@ pub type Problem =
   | bounded_apart(first: BoundedEntry, second: BoundedEntry)
   | frozen_outside(frozen: Entry, bounded: BoundedEntry)
   | renamed_twice(name: Text)
+  | unknown_earlier_name(name: Text)
+  | unknown_new_name(name: Text)
 
 Problem is Shown {
   fn text(self) -> Text {
@@ -97,6 +99,8 @@ Problem is Shown {
       :frozen_outside(a, b) =>
         "can't tie {a.name}, frozen at {a.value_text()}, to {b.name}, bounded {b.bounds}"
       :renamed_twice(name) => "{name} is covered by two renames"
+      :unknown_earlier_name(name) => "the earlier vector has nothing named \"{name}\""
+      :unknown_new_name(name) => "the new vector has nothing named \"{name}\""
     }
   }
 }

@@ -72,7 +72,8 @@ spec fn is_covered_twice(name: [u8], renames: [Rename]) -> Bool {
   }
 }
 
-// The problem gives a rename's name that finds nothing, or an entry that two renames cover.
+// The problem gives a rename's name and the layout that lacks it, which is the earlier one if both
+// lack theirs, or an entry that two renames cover.
 pub spec fn Layout.faults_renames(
   self,
   problem: Problem,
@@ -80,10 +81,10 @@ pub spec fn Layout.faults_renames(
   renames: [Rename],
 ) -> Bool {
   match problem {
-    :unknown_name(name) => any rename in renames {
-      (name == rename.from and @part_named(name) is none)
-        or (name == rename.to and other.part_named(name) is none)
-    }
+    :unknown_earlier_name(name) => @part_named(name) is none
+      and any rename in renames { name == rename.from }
+    :unknown_new_name(name) => other.part_named(name) is none
+      and any rename in renames { name == rename.to and @part_named(rename.from) is not none }
     :renamed_twice(name) => is_covered_twice(name, renames)
       and any offset in 0..@size { name == @spelled(offset) }
     else => false
