@@ -45,7 +45,7 @@ None.
 - A rename gives the name of an entry or a part in the earlier vector, and its name in the new one. The two are matched as two parts of one name are, and an entry with no counterpart counts as removed, even if its old name is still declared. Entries that no rename covers go by name.
 - Renames all apply at once, so two names can be swapped, and renaming a to b and b to c doesn't take a to c.
 - If a rename leads to an entry that another earlier value also goes to, the renamed value takes the entry, even if it can't arrive, since the name now means something else. The other is a loss, unless the entry ends up with its value anyway.
-- A carry is refused if either name of a rename finds nothing, with that name, or if two renames cover the same earlier entry, with that entry's name, even if they agree. A part with no entries is still found. If several renames are at fault, the first of them in the list is reported, and before any loss.
+- A carry is refused if either name of a rename finds nothing, with that name and the vector that lacks it, which is the earlier one if both do. It's also refused if two renames cover the same earlier entry, with that entry's name, even if they agree. A part with no entries is still found. If several renames are at fault, the first of them in the list is reported, and before any loss.
 - In a carry, a new entry keeps the value that it has, unless it's tied to one that's carried. In a lossy carry, a frozen value wins, and newly tied entries take the value that came first in the earlier vector.
 - An earlier value outside a free entry's bounds is a loss. If it's the first for its position, a lossy carry moves it to the nearest end, or if it's NaN, leaves the position as it was. A frozen entry's cause is always frozen, and out of bounds comes before replaced and tied.
 - If a rename covers a removed entry, its loss says that the new vector has no entry with its new name, which is spelled without spaces or leading zeros in its indexes. If none does, it says that it's no longer one entry if its name now finds an array, a row or a group, even an empty one, and otherwise that it's no longer declared.

@@ -94,7 +94,7 @@ A bound, tie or freeze is refused if it would leave an empty overlap, or a froze
 | `position_of(name)`, `position_at(offset)` | Finds an entry in the solver's vector, or returns none if it's frozen. `position_at` also returns none for an offset outside the vector. |
 | `carry_from(earlier)` | Takes each value from the entry of the same name. It's refused if one would be lost, because it's out of bounds, or its entry is gone, or is now frozen at or tied to another value. |
 | `carry_from_lossy(earlier)` | Carries what it can, and returns a `Loss` for each of the rest. A value that's out of bounds is moved to the nearest end, unless it's NaN, and is reported too. |
-| `carry_with_renames(earlier, renames)`, `carry_with_renames_lossy(earlier, renames)` | The same two carries, with a list of `rename(from, to)`. Both are also refused if `from` finds nothing in the earlier vector or `to` finds nothing in this one, or if two renames cover the same earlier entry. |
+| `carry_with_renames(earlier, renames)`, `carry_with_renames_lossy(earlier, renames)` | The same two carries, with a list of `rename(from, to)`. Both are also refused if `from` finds nothing in the earlier vector (`unknown_earlier_name`), or else `to` finds nothing in this one (`unknown_new_name`), or if two renames cover the same earlier entry. |
 
 A rename takes an entry or a part to its new name, and not to its old one. Renaming `peak` to `peaks[0]` takes `peak.width` to `peaks[0].width`, and renaming `x` to `m[1]` takes `x[2]` to `m[1,2]`. The sizes may differ, and an entry with no counterpart counts as removed. Renames all apply at once, in any order, and other entries go by name. A loss goes by its earlier name. If several values go to one entry, it's given the renamed one that came first in the earlier vector, and any other that isn't kept is a loss, with the cause `replaced`, unless the entry is frozen or that value is out of bounds.
 
@@ -162,7 +162,7 @@ Below, "just when" means in those cases and no others. An entry's *chain* is tha
 - A renamed value goes to the entry that has its new name, with `to` in place of `from`, if there is one. It doesn't also go to its old name. Other values go by name.
 - If several values go to one entry, only the renamed one that came first in the earlier vector is carried.
 - Ties, freezes, bounds and losses then work as in any carry, and a loss goes by its earlier name.
-- A list of renames is refused just when a name finds nothing or two cover the same earlier entry. The refusal gives such a name or entry.
+- A list of renames is refused just when a name finds nothing or two cover the same earlier entry. The refusal gives such an entry, or such a name and the vector that lacks it. It only gives a rename's `to` if its `from` was found.
 - A lossy carry gives the same vector as if the earlier entries had always had their new names. That comparison is only proved where a declaration could have just those names, in the same order. So it covers `k` to `rates.k`, but not a lone `peak` to `peaks[1]`, which has no `peaks[0]`. The other rules here cover both.
 - If a list of renames is accepted, so is any other order of it, and a lossy carry gives the same vector.
 

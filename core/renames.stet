@@ -35,8 +35,8 @@ internal fn Layout.routes_to(self, other: Layout, renames: [Rename]) -> Routes f
       if renamed_by[i] is not none { other.matches(targets[i], new_name(@spelled(i), renames)) }
     }
 
-    earlier = @select(rename.from) else fail :unknown_name(rename.from)
-    later = other.select(rename.to) else fail :unknown_name(rename.to)
+    earlier = @select(rename.from) else fail :unknown_earlier_name(rename.from)
+    later = other.select(rename.to) else fail :unknown_new_name(rename.to)
     prove every i in 0..@size {
       rename.covers(@spelled(i)) == (earlier.start <= i < earlier.start + earlier.size)
     } by {

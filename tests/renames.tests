@@ -248,8 +248,10 @@ test "of several faults, the first rename's is reported, and before any loss" {
   earlier = counting([scalar("gone"), scalar("a")])
   renames = [rename("a", "b"), rename("a", "nowhere"), rename("a", "b"), rename("nothing", "b")]
   var later = Vector.new(Declaration.new([scalar("b")]))
-  expect later.carry_with_renames(earlier, renames) fails :unknown_name("nowhere")
-  expect later.carry_with_renames(earlier, renames.reversed()) fails :unknown_name("nothing")
+  expect later.carry_with_renames(earlier, renames) fails :unknown_new_name("nowhere")
+  expect later.carry_with_renames(earlier, renames.reversed()) fails :unknown_earlier_name(
+    "nothing"
+  )
 }
 
 // This only compiles as long as carry_from_lossy can't fail.
