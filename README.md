@@ -113,7 +113,21 @@ A carry takes time in step with the earlier vector and the renames, however larg
 | `size`, `name_at(offset)`, `names()` | Counts and names the entries. |
 | `offset_of(name)`, `span_of(name)` | Returns an entry's offset, or a part's `start` and `end`. |
 
-A vector holds up to 2^32 entries, at about 24 bytes each. With 3 million, bench/main.stet packs and unpacks in about 1 ms, and carries all the values over in about 0.6 s, with or without renames. Once any entry is bounded, each takes 16 bytes more, and packing and unpacking those 3 million takes about 7 ms. In a hot loop, look offsets up beforehand, and index one copy of `values()`.
+## Size and speed
+
+A vector holds up to 2^32 entries. With 3 million, bench/main.stet packs and unpacks in about 1 ms, or 7 ms once any entry is bounded, and carries all the values over in about 0.2 s, with or without renames. In a hot loop, look offsets up beforehand, and index one copy of `values()`.
+
+This is the peak memory of declaring and then making one vector, with the declaration counted, as measured in a native build at sizes from 1 to 17 million entries. It varies with the size, since tables grow in steps.
+
+| The entries | Bytes each, at 10 million | Plan for |
+|-|-|-|
+| Have no bounds, ties or freezes | 25 | 30 |
+| Include a few that are bounded | 41 | 50 |
+| Are all tied in pairs, or all frozen | 55 | 70 |
+| Are all bounded | 89 | 105 |
+| Are all bounded, and tied or frozen too | 146 | 170 |
+
+Each further vector takes about 24 bytes an entry, or 40 once any is bounded. While it runs, a carry takes up to about 70 bytes for each earlier entry, and more for the losses that it returns.
 
 ## What's proved
 
