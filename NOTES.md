@@ -22,7 +22,7 @@ None.
 ## Other rules
 - A part's name can't be empty, have `.`, `[` or `]` in it, or be used twice in one group. Names are compared exactly, but an index may have leading zeros, and spaces around it.
 - A bad name's refusal quotes just the name. The other refusals of a declaration give its path.
-- Groups may nest to any depth.
+- Groups can nest 100 deep on every target. Deeper ones aren't refused, but end the program if the stack runs out.
 - 0 and -0 are different values, so entries frozen at them can't be tied. Any NaN is the same value as any other.
 - An axis may have size 0, and a group may be empty. A group of more than 2^32 entries is refused, even in an array of size 0.
 - An array or a group isn't an entry, even if it holds just one. So a scalar's value isn't carried into a series that takes its name.

@@ -129,9 +129,11 @@ This is the peak memory of declaring and then making one vector, with the declar
 
 Each further vector takes about 24 bytes an entry, or 40 once any is bounded. While it runs, a carry takes up to about 70 bytes for each earlier entry, and more for the losses that it returns.
 
+Groups can nest 100 deep on every target: native, JavaScript and Wasm. Deeper ones aren't refused, but end the program if the stack runs out. Under Node, that happens between 1,000 and 1,500 levels, and a browser may have less room.
+
 ## What's proved
 
-The proofs are about calls that return or are refused. They don't rule out a panic, such as from a bad index inside the package, or running out of memory or stack. A native build runs out of stack between 50,000 and 100,000 groups deep. The proofs take the standard library's claims as given, including its union-find's.
+The proofs are about calls that return or are refused. They don't rule out a panic, such as from a bad index inside the package, or running out of memory or stack. The proofs take the standard library's claims as given, including its union-find's.
 
 Below, "just when" means in those cases and no others. An entry's *chain* is that entry and all that's tied to it, directly or through others.
 
@@ -188,6 +190,7 @@ Below, "just when" means in those cases and no others. An entry's *chain* is tha
 - That `rename` keeps its two names in order, and that the new names which the proofs use are the ones described above. They're compared with ones made by editing a name's text.
 - Which fault is reported when a set, a freeze of a part or a list of renames has several, and which entries a refused `tie_parts` picks if several have bounds that clash.
 - That a carry's time doesn't depend on the size of the vector that it goes into.
+- The depth to which groups can nest.
 - `pack_gradient`, and the wording of refusals and losses.
 
 Generated runs of ties, freezes, thaws and bounds are also compared with a plain model, and carries, with and without renames, with ones made by hand. Both use 0, -0 and NaN.
