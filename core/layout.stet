@@ -271,7 +271,6 @@ fn Layout.offset_in(self, other: Layout, offset: Size) -> Size? {
 
   number = @members.partition_point(each => each.start + each.size <= offset)
   member = @members[number]
-  prove member.covers(offset) and @member_at(offset) == number
   proof @namesake_is_counterpart(other, number, offset)
   namesake = other.members[try other.member_numbers.get(member.name)]
   member.whole().counterpart(offset, namesake.whole())

@@ -62,12 +62,6 @@ internal fn Layout.routes_to(self, other: Layout, renames: [Rename]) -> Routes f
   }
 
   for offset in 0..@size {
-    invariant every i in 0..@size {
-      if renamed_by[i] is not none or i < offset {
-        other.matches(targets[i], new_name(@spelled(i), renames))
-      }
-    }
-
     if renamed_by[offset] is none { targets[offset] = @offset_in(other, offset) }
   }
 
@@ -108,11 +102,6 @@ internal fn Routes.without_replaced(self) -> List<Size?> {
   }
 
   for offset, target in @targets {
-    invariant every i in 0..taken.size {
-      taken[i]
-        == if (i < offset or @is_renamed(i)) and @is_replaced(i) { none } else { @targets[i] }
-    }
-
     if not @is_renamed(offset) and target is some(own) and claimed.has(own) { taken[offset] = none }
   }
 

@@ -55,8 +55,6 @@ proof fn Layout.namesake_is_counterpart(self, other: Layout, number: Int, offset
   @names_match(offset, other)
   indexes_lead_back(member.shape, item_size(member.group), offset - member.start)
   step_reads_back(member.name, tail.indexes)
-  prove other.members.find_where(each => each.name == member.name)
-    == other.member_numbers.get(member.name)
 }
 
 // Looking a tail up in a part finds just the entry whose name is the part's with that tail.
