@@ -104,7 +104,7 @@ A `Loss` has the earlier `entry`, with its name and value, and a `cause`, and pr
 |-|-|-|
 | `:no_counterpart(new_name)` | A rename covers the entry. | x[2] was 3, and the new vector has no entry y[2] |
 | `:not_one_entry` | None does, and its name now finds an array or a group. | k was 3, and is no longer one entry |
-| none | Its name finds nothing. Losses with other causes have none too. | w was 3, and is no longer declared |
+| none | None does, and its name finds nothing. A loss with another cause has no `removal` either. | w was 3, and is no longer declared |
 
 A carry takes time in step with the earlier vector and the renames, however large the vector that it goes into, so you can gather many small fits into one model.
 

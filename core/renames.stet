@@ -80,6 +80,7 @@ internal fn Routes.without_replaced(self) -> List<Size?> {
     if target is not none { result.has(target) }
   }
 
+  // The renamed entries claim their targets first, and then the others get what's left.
   var taken = copy @targets, claimed = OffsetSet.new()
   for offset, target in @targets {
     invariant every own: Size {
