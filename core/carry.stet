@@ -184,7 +184,10 @@ fn Vector.take_all_values(edit self, earlier: Vector, plan: Plan) fails Problem 
 
   had = @values_at(plan.taken)
   @take_values(earlier, plan.taken)
-  proof @keeps_all_it_can(old self, earlier, plan.targets, plan.taken)
+  proof if stands_for(plan.taken, plan.targets) {
+    @keeps_all_it_can(old self, earlier, plan.targets, plan.taken)
+  }
+
   if @first_loss(earlier, plan) is some(loss) {
     for offset, target in plan.taken {
       invariant every position in 0..@free.size {

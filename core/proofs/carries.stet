@@ -10,13 +10,16 @@ proof fn Vector.keeps_all_it_can(
   targets: [Size?],
   taken: [Size?],
 ) {
-  require targets.size == earlier.layout.size
+  require targets.size == earlier.layout.size, taken.size == targets.size
+  require every i, target in taken { target is none or target == targets[i] }
+  require every target in targets {
+    if target is not none { taken.has(target) }
+  }
+
   require @is_declared_like(before), @is_carried(before, earlier, taken)
 
   claim every i, target in targets {
-    if before.can_keep_all(earlier, targets) and stands_for(taken, targets) {
-      @keeps(target, earlier.value(i))
-    }
+    if before.can_keep_all(earlier, targets) { @keeps(target, earlier.value(i)) }
   }
 }
 
