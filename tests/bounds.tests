@@ -1,5 +1,5 @@
 import flatvec { Bounds, Declaration, Vector, groups, scalar, series }
-import ./samples { refusal }
+import ./helpers { bits, center_and_width, refusal }
 
 const infinity = F64.infinity()
 const nan = F64.nan()
@@ -12,13 +12,9 @@ fn sample() -> Declaration {
   declared
 }
 
-fn bits(values: [F64]) -> List<u64> { values.map(value => value.bits()) }
-
 fn scalars(names: [Str]) -> Declaration { Declaration.new(names.map(name => scalar(name))) }
 
-fn peaks() -> Declaration {
-  Declaration.new([groups("peaks", [2], [scalar("center"), scalar("width")])])
-}
+fn peaks() -> Declaration { Declaration.new([groups("peaks", [2], center_and_width)]) }
 
 test "bounding again narrows an entry, and a part that's refused isn't bounded at all" {
   var declared = sample()

@@ -3,7 +3,8 @@ import flatvec {
   series,
 }
 import random
-import ./samples { End, Level, Sample, counting, holding, is_within, names_of, parts_of, refusal }
+import ./helpers { bits, counting, holding, refusal, texts }
+import ./samples { End, Level, Sample, is_within, names_of, parts_of }
 
 test "values follow their names when parts are moved, added and grown" {
   earlier = counting([scalar("k"), matrix("m", 2, 2)])
@@ -44,7 +45,7 @@ test "a loss is refused, or else reported with its cause" {
 
   losses = later.carry_from_lossy(earlier)
   expect later.values() == [1.0, 9.0, 3.0, 3.0]
-  expect losses.map(loss => "{loss}") == [
+  expect texts(losses) == [
     "x[1] was 2, and is now frozen at another value",
     "x[3] was 4, and is now tied to an entry with another value",
     "x[4] was 5, and is no longer declared",
@@ -69,7 +70,7 @@ test "a value outside its bounds is refused, or else moved to the nearest end an
 
   losses = later.carry_from_lossy(earlier)
   expect later.values() == [5.0, 5.0, 0.0, 2.0]
-  expect losses.map(loss => "{loss}") == [
+  expect texts(losses) == [
     "a was 7, and is now out of bounds",
     "b was 3, and is now tied to an entry with another value",
     "c was -1, and is now out of bounds",
@@ -110,7 +111,7 @@ test "a loss tells a name that's now an array's from one that's gone" {
 
   losses = later.carry_from_lossy(earlier)
   expect later.values() == [0.0, 0.0]
-  expect losses.map(loss => "{loss}") == [lost, "w was 3, and is no longer declared"]
+  expect texts(losses) == [lost, "w was 3, and is no longer declared"]
   expect losses.all(loss => loss.cause is :removed)
 }
 
@@ -160,8 +161,6 @@ fn marked(parts: [Part], marks: [Mark], levels: [Level; 5]) -> Vector {
 
   vector
 }
-
-fn bits_of(vector: Vector) -> List<u64> { vector.values().map(value => value.bits()) }
 
 fn entries_of(vector: Vector, names: [Text]) -> List<Entry> {
   values = vector.values()
@@ -248,6 +247,11 @@ fn carry_by_hand(
 
 fn described(losses: [Loss]) -> List<(Cause, Text)> { losses.map(loss => (loss.cause, "{loss}")) }
 
+// What a strict carry says, if a lossy one would have these losses.
+fn refusal_for(losses: [(Cause, Text)]) -> Text {
+  losses.first().map(loss => "a value would be lost: {loss.1}") else "not refused"
+}
+
 test "a carry between tied, frozen and bounded vectors agrees with one made by hand" (
   samples: [List<Sample>; 2],
   marks: [List<Mark>; 2],
@@ -264,12 +268,11 @@ test "a carry between tied, frozen and bounded vectors agrees with one made by h
     var expected = copy later, lossy = copy later, strict = copy later
     losses = carry_by_hand(edit expected, names_of(second), entries)
     expect described(lossy.carry_from_lossy(earlier)) == losses
-    expect bits_of(lossy) == bits_of(expected)
+    expect bits(lossy.values()) == bits(expected.values())
 
-    var refusal: Text? = none
-    strict.carry_from(earlier) catch :would_lose(loss) { refusal = "{loss}" }
-    expect refusal == losses.first().map(loss => loss.1)
-    expect bits_of(strict) == bits_of(if losses.is_empty() { expected } else { later })
+    expect refusal(() => strict.carry_from(earlier)) == refusal_for(losses)
+    expect bits(strict.values())
+      == bits(if losses.is_empty() { expected.values() } else { later.values() })
   }
 }
 
@@ -321,16 +324,16 @@ test "a carry with renames agrees with one made by hand, in any order" (
     if overlaps.is_empty() {
       losses = carry_by_hand(edit expected, names_of(second), entries, renames)
       expect described(lossy.carry_with_renames_lossy(earlier, shuffled)) == losses
-      expect refusal(() => strict.carry_with_renames(earlier, shuffled))
-        == (losses.first().map(loss => "a value would be lost: {loss.1}") else "not refused")
-      expect bits_of(strict) == bits_of(if losses.is_empty() { expected } else { later })
+      expect refusal(() => strict.carry_with_renames(earlier, shuffled)) == refusal_for(losses)
+      expect bits(strict.values())
+        == bits(if losses.is_empty() { expected.values() } else { later.values() })
     } else {
       expect overlaps.has(refusal(() => { _ = lossy.carry_with_renames_lossy(earlier, shuffled) }))
       expect overlaps.has(refusal(() => strict.carry_with_renames(earlier, shuffled)))
-      expect bits_of(strict) == bits_of(later)
+      expect bits(strict.values()) == bits(later.values())
     }
 
-    expect bits_of(lossy) == bits_of(expected)
+    expect bits(lossy.values()) == bits(expected.values())
   }
 }
 
@@ -379,5 +382,5 @@ test "renamed values arrive as if their entries had always had the new names" (
   })
     == plain.carry_from_lossy(always)
       .map(loss => (loss.entry.name, loss.entry.value.bits(), loss.cause))
-  expect bits_of(renamed) == bits_of(plain)
+  expect bits(renamed.values()) == bits(plain.values())
 }

@@ -1,4 +1,5 @@
 import flatvec { Declaration, Entry, scalar, series }
+import ./helpers { refusal }
 
 fn sample() -> Declaration { Declaration.new([scalar("a"), scalar("b"), series("x", 3)]) }
 
@@ -6,9 +7,8 @@ test "tying entries that are frozen at different values is refused with both nam
   var declared = sample()
   declared.freeze("a", 1.5)
   declared.freeze("x[2]", 2.0)
-  var message = ""
-  declared.tie("x[2]", "a") catch problem { message = "{problem}" }
-  expect message == "can't tie x[2], frozen at 2, to a, frozen at 1.5"
+  expect refusal(() => declared.tie("x[2]", "a"))
+    == "can't tie x[2], frozen at 2, to a, frozen at 1.5"
 }
 
 test "a clash is found at the ends of two chains" {
@@ -39,9 +39,7 @@ test "0 and -0 are different values" {
   var declared = sample()
   declared.freeze("a", 0.0)
   declared.freeze("b", -0.0)
-  var message = ""
-  declared.tie("a", "b") catch problem { message = "{problem}" }
-  expect message == "can't tie a, frozen at 0, to b, frozen at -0"
+  expect refusal(() => declared.tie("a", "b")) == "can't tie a, frozen at 0, to b, frozen at -0"
 }
 
 test "an entry has to be thawed before it's frozen at another value" {

@@ -2,7 +2,7 @@
 // for a browser's smaller stack. Run it with --js and --wasm too.
 
 import flatvec { Declaration, Part, Vector, groups, rename, series }
-import ./samples { refusal }
+import ./helpers { refusal, texts }
 
 const depth = 500
 
@@ -34,6 +34,6 @@ test "groups that are nested 500 deep can be declared, marked, named and carried
   lost = "{a}[1] was 2, and the new vector has no entry {innermost("c")}[1]"
   expect refusal(() => later.carry_with_renames(earlier, renames))
     == "a value would be lost: {lost}"
-  expect later.carry_with_renames_lossy(earlier, renames).map(loss => "{loss}") == [lost]
+  expect texts(later.carry_with_renames_lossy(earlier, renames)) == [lost]
   expect later.values() == [1.0, 2.0, 1.0]
 }

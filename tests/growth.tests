@@ -2,7 +2,7 @@
 
 import flatvec { Declaration, Layout, Part, Vector, array, group, groups, rename, scalar, series }
 import sim
-import ./samples { holding }
+import ./helpers { holding, peak_parts }
 
 test "10,000 nested groups are laid out in a few megabytes" {
   var part = scalar("k")
@@ -53,9 +53,8 @@ test "a declaration that's 16 times as large takes at most 32 times the bytes" {
 }
 
 test "one peak is carried into 262,144 in a few kilobytes" {
-  peak = [scalar("center"), scalar("width"), scalar("height")]
-  one = holding([group("peak", peak)], [7.0, 2.0, 3.0])
-  var all = Vector.new(Declaration.new([groups("peaks", [262_144], peak)]))
+  one = holding([group("peak", peak_parts)], [7.0, 2.0, 3.0])
+  var all = Vector.new(Declaration.new([groups("peaks", [262_144], peak_parts)]))
   renames = [rename("peak", "peaks[7]")]
   expect sim.bytes_allocated(() => all.carry_with_renames(one, renames)) < 4000
   expect all.get_part("peaks[7]") == [7.0, 2.0, 3.0]

@@ -2,7 +2,8 @@
 // follows chains by searching.
 
 import flatvec { BoundedEntry, Bounds, Declaration, Entry, Problem, Vector, matrix }
-import ./samples { End, Level, is_within, refusal }
+import ./helpers { refusal }
+import ./samples { End, Level, is_within }
 
 const side = 3
 const entry_count = side * side
@@ -220,13 +221,8 @@ test "any run of ties, freezes, thaws and bounds agrees with the model" (steps: 
   var declared = Declaration.new([matrix("m", side, side)]), model = Model {}
   for step in steps {
     // Refusals are compared as text, since `==` can't tell 0 from -0, or match a NaN.
-    var actual = "", expected = ""
-    apply(edit declared, step) catch problem { actual = "{problem}" }
-    model = model.after(step) catch problem {
-      expected = "{problem}"
-      model
-    }
-
+    actual = refusal(() => apply(edit declared, step))
+    expected = refusal(() => { model = model.after(step) })
     expect actual == expected
     compare(declared, model)
   }

@@ -1,4 +1,5 @@
 import flatvec { Declaration, Entry, Part, Vector, group, groups, matrix, scalar, series }
+import ./helpers { center_and_width, refusal }
 import ./samples { Sample, names_of, parts_of }
 
 fn sample() -> Declaration {
@@ -23,13 +24,12 @@ test "freezing a part freezes the part that's tied to it" {
 }
 
 test "parts of one size and different shapes can't be tied" {
-  peak = [scalar("height"), scalar("width")]
   var declared = Declaration.new([
     matrix("wide", 2, 3),
     matrix("tall", 3, 2),
-    group("reference", peak),
-    groups("peaks", [2], peak),
-    group("reversed", peak.reversed()),
+    group("reference", center_and_width),
+    groups("peaks", [2], center_and_width),
+    group("reversed", center_and_width.reversed()),
   ])
   expect declared.tie_parts("wide", "tall") fails :different_shapes("wide", "tall")
   expect declared.tie_parts("reference", each("reversed", "tall[0]")) fails :different_shapes(_, _)
@@ -165,18 +165,16 @@ test "a refused tie of parts gives each name its own frozen value" {
   var declared = sample()
   declared.freeze("x[1]", 1.0)
   declared.freeze("y[1]", 2.0)
-  var message = ""
-  declared.tie_parts("y", "x") catch problem { message = "{problem}" }
-  expect message == "can't tie y[1], frozen at 2, to x[1], frozen at 1"
+  expect refusal(() => declared.tie_parts("y", "x"))
+    == "can't tie y[1], frozen at 2, to x[1], frozen at 1"
 }
 
 test "a refused tie of parts names the two frozen entries, and not a free one between them" {
   var declared = Declaration.new([matrix("measured", 2, 2), matrix("symmetric", 2, 2)])
   declared.freeze_part("measured", [1.0, 2.0, 3.0, 4.0])
   declared.tie("symmetric[0,1]", "symmetric[1,0]")
-  var message = ""
-  declared.tie_parts("measured", "symmetric") catch problem { message = "{problem}" }
-  expect message == "can't tie measured[1,0], frozen at 3, to measured[0,1], frozen at 2"
+  expect refusal(() => declared.tie_parts("measured", "symmetric"))
+    == "can't tie measured[1,0], frozen at 3, to measured[0,1], frozen at 2"
 
   declared.thaw(each("measured[1,0]", "measured[0,1]"))
   declared.tie_parts("measured", "symmetric")

@@ -1,5 +1,5 @@
 import flatvec { Declaration, Vector, group, matrix, scalar, series }
-import ./samples { refusal }
+import ./helpers { refusal }
 
 test "a refused declaration says which part is at fault, and why" {
   (part, message) = each(

@@ -1,9 +1,7 @@
 import flatvec {
   Declaration, Entry, Loss, Rename, Vector, array, group, groups, matrix, rename, scalar, series,
 }
-import ./samples { counting, holding, refusal }
-
-fn texts(losses: [Loss]) -> List<Text> { losses.map(loss => "{loss}") }
+import ./helpers { center_and_width, counting, holding, peak_parts, refusal, texts }
 
 test "a scalar moves into a group" {
   earlier = holding([scalar("k"), scalar("w")], [3.0, 4.0])
@@ -16,12 +14,10 @@ test "a scalar moves into a group" {
   expect later.values() == [4.0, 3.0, 0.0]
 }
 
-fn lone_peak() -> Vector {
-  holding([group("peak", [scalar("center"), scalar("width")])], [5.0, 2.0])
-}
+fn lone_peak() -> Vector { holding([group("peak", center_and_width)], [5.0, 2.0]) }
 
 fn two_peaks() -> Vector {
-  Vector.new(Declaration.new([groups("peaks", [2], [scalar("center"), scalar("width")])]), 1.0)
+  Vector.new(Declaration.new([groups("peaks", [2], center_and_width)]), 1.0)
 }
 
 test "a lone group becomes one of an array" {
@@ -64,9 +60,8 @@ test "freezes, ties and bounds apply to renamed values, whose losses go by their
 }
 
 test "a small carry that's refused leaves even the entries that are tied to its own" {
-  peak = [scalar("center"), scalar("width"), scalar("height")]
-  earlier = holding([group("peak", peak)], [4.0, 9.0, 3.0])
-  var declared = Declaration.new([groups("peaks", [3], peak)])
+  earlier = holding([group("peak", peak_parts)], [4.0, 9.0, 3.0])
+  var declared = Declaration.new([groups("peaks", [3], peak_parts)])
   declared.bound("peaks", 0.0, 5.0)
   declared.tie("peaks[1].center", "peaks[2].center")
   var later = Vector.new(declared, 1.0)
@@ -172,9 +167,7 @@ test "both carries refuse a name that finds nothing, or an entry that's renamed 
   expect later.values() == [1.0; 4]
 }
 
-fn peaks(count: Int) -> Vector {
-  counting([groups("peaks", [count], [scalar("center"), scalar("width"), scalar("height")])])
-}
+fn peaks(count: Int) -> Vector { counting([groups("peaks", [count], peak_parts)]) }
 
 test "a refused rename says which vector lacks the name, and the earlier one if both do" {
   (had, has, from, to, message) = each(

@@ -1,24 +1,6 @@
 // Generated declarations, and a plain way to list their entries that does no sums with offsets.
 
-import flatvec { Declaration, Part, Problem, Vector, array, groups }
-
-pub fn refusal(call: fn() fails Problem) -> Text {
-  call() catch problem { return "{problem}" }
-  "not refused"
-}
-
-// A vector whose values are 1, 2, 3 and so on.
-pub fn counting(parts: [Part]) -> Vector {
-  var vector = Vector.new(Declaration.new(parts))
-  vector.unpack(List.filled_by(vector.free_size(), i => F64(i + 1)))
-  vector
-}
-
-pub fn holding(parts: [Part], values: [F64]) -> Vector {
-  var vector = Vector.new(Declaration.new(parts))
-  vector.unpack(values)
-  vector
-}
+import flatvec { Part, array, groups }
 
 // A few values, among them those that `==` gets wrong.
 pub type Level = one | two | zero | minus_zero | nan

@@ -1,4 +1,5 @@
 import flatvec { Declaration, Entry, Vector, group, matrix, scalar, series }
+import ./helpers { bits, refusal }
 
 fn sample() -> Declaration {
   var declared = Declaration.new([
@@ -41,11 +42,11 @@ test "unpacked values are read by name" {
   expect vector.get("rates") fails :not_an_entry("rates")
 }
 
-test "unpacking and then packing keeps every bit" (bits: [u64; 5]) {
+test "unpacking and then packing keeps every bit" (patterns: [u64; 5]) {
   var vector = Vector.new(sample())
-  free = bits.map(pattern => F64.from_bits(pattern))
+  free = patterns.map(pattern => F64.from_bits(pattern))
   vector.unpack(free)
-  expect vector.pack().map(value => value.bits()) == free.map(value => value.bits())
+  expect bits(vector.pack()) == bits(free)
 }
 
 test "a free vector of the wrong size is refused" {
@@ -85,25 +86,21 @@ test "a frozen entry can only be set to the value that it has" {
   var vector = Vector.new(sample())
   vector.set_part("position", [9.0, 1.0])
   expect vector.set("position[0]", 8.0) fails :frozen(Entry { name: "position[0]", .. })
-  var message = ""
-  vector.set_part("position", [8.0, 2.0]) catch problem { message = "{problem}" }
-  expect message == "position[0] is frozen at 9"
+  expect refusal(() => vector.set_part("position", [8.0, 2.0])) == "position[0] is frozen at 9"
   expect vector.get_part("position") == [9.0, 1.0]
 }
 
 test "a refused set names the frozen entry, wherever it is" {
   var declared = sample()
   declared.freeze("coupling[1,1]", 7.0)
-  var vector = Vector.new(declared), message = ""
-  vector.set_part("coupling[1]", [1.0, 2.0]) catch problem { message = "{problem}" }
-  expect message == "coupling[1,1] is frozen at 7"
+  var vector = Vector.new(declared)
+  expect refusal(() => vector.set_part("coupling[1]", [1.0, 2.0])) == "coupling[1,1] is frozen at 7"
 }
 
 test "tied entries can't be given different values" {
   var vector = Vector.new(sample())
-  var message = ""
-  vector.set_part("coupling", [1.0, 2.0, 3.0, 4.0]) catch problem { message = "{problem}" }
-  expect message == "coupling[0,1] and coupling[1,0] are tied, so they can't be 2 and 3"
+  expect refusal(() => vector.set_part("coupling", [1.0, 2.0, 3.0, 4.0]))
+    == "coupling[0,1] and coupling[1,0] are tied, so they can't be 2 and 3"
   expect vector.pack() == [0.0; 5]
 }
 
