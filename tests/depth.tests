@@ -1,7 +1,8 @@
 // README.md says that 100 levels work on every target. This tries five times that, to leave room
 // for a browser's smaller stack. Run it with --js and --wasm too.
 
-import flatvec { Declaration, Part, Vector, groups, rename, series }
+import flatvec { Declaration, Layout, Part, Vector, group, groups, rename, scalar, series }
+import sim
 import ./helpers { refusal, texts }
 
 const depth = 500
@@ -36,4 +37,28 @@ test "groups that are nested 500 deep can be declared, marked, named and carried
     == "a value would be lost: {lost}"
   expect texts(later.carry_with_renames_lossy(earlier, renames)) == [lost]
   expect later.values() == [1.0, 2.0, 1.0]
+}
+
+test "groups can be nested deeply, and named in any script" {
+  var part = scalar("σ max")
+  for _ in 0..depth { part = group("g", [scalar("x"), part]) }
+  layout = Layout.new([part])
+  name = "g.".repeat(depth) + "σ max"
+  expect layout.offset_of(name) == depth and layout.name_at(depth) == name
+}
+
+test "deeply nested groups can be tied" {
+  var part = scalar("k")
+  for _ in 0..depth { part = group("g", [scalar("x"), part]) }
+  var declared = Declaration.new([group("one", [part]), group("other", [part])])
+  declared.tie_parts("one", "other")
+  expect Vector.new(declared).free_size() == depth + 1
+}
+
+// Only a native build counts what's allocated, and only its stack has room for this many.
+test "10,000 nested groups are laid out in a few megabytes" {
+  var part = scalar("k")
+  for _ in 0..10_000 { part = group("g", [part]) }
+  parts = [part]
+  expect sim.bytes_allocated(() => { _ = Layout.new(parts) }) < 20_000_000
 }

@@ -1,15 +1,8 @@
 // What a call allocates should grow no faster than its input.
 
-import flatvec { Declaration, Layout, Part, Vector, array, group, groups, rename, scalar, series }
+import flatvec { Declaration, Part, Vector, array, group, groups, rename, scalar, series }
 import sim
 import ./helpers { holding, peak_parts }
-
-test "10,000 nested groups are laid out in a few megabytes" {
-  var part = scalar("k")
-  for _ in 0..10_000 { part = group("g", [part]) }
-  parts = [part]
-  expect sim.bytes_allocated(() => { _ = Layout.new(parts) }) < 20_000_000
-}
 
 // The ways in which a declaration can be large.
 type Growth = deep | wide | wide_with_a_long_name | many_axes

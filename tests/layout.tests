@@ -124,11 +124,3 @@ test "the start of a name covers just the entries whose names start that way" (
     expect names[span.start..span.end] == names.filter(other => other.starts_with(name[..=at]))
   }
 }
-
-test "groups can be nested deeply, and named in any script" {
-  var part = scalar("σ max")
-  for _ in 0..500 { part = group("g", [scalar("x"), part]) }
-  layout = Layout.new([part])
-  name = "g.".repeat(500) + "σ max"
-  expect layout.offset_of(name) == 500 and layout.name_at(500) == name
-}

@@ -61,14 +61,6 @@ test "groups whose parts differ in any way, however deep, can't be tied" {
   }
 }
 
-test "deeply nested groups can be tied" {
-  var part = scalar("k")
-  for _ in 0..500 { part = group("g", [scalar("x"), part]) }
-  var declared = Declaration.new([group("one", [part]), group("other", [part])])
-  declared.tie_parts("one", "other")
-  expect Vector.new(declared).free_size() == 501
-}
-
 fn transposed(parts: [Part]) -> List<Part> {
   parts.map(part => {
     Part { ..part, shape: part.shape.reversed(), parts: part.parts.map(inner => transposed(inner)) }

@@ -1,3 +1,5 @@
+// Examples of carries with renames. carry_generated.tests has the generated ones.
+
 import flatvec {
   Declaration, Entry, Loss, Rename, Vector, array, group, groups, matrix, rename, scalar, series,
 }

@@ -36,8 +36,8 @@ pub type Label = a | b | ab
 pub type Length = Int where 0 <= it <= 3
 pub data Sample { label: Label, axes: [Length?; 3], inner: List<Sample>? }
 
-// Groups nest to any depth. So that there aren't too many entries to list, a part and the groups
-// around it have no more than `spare_axes` between them.
+// The groups nest as the samples do. So that there aren't too many entries to list, a part and the
+// groups around it have no more than `spare_axes` between them.
 pub fn parts_of(samples: [Sample], spare_axes: Int = 5) -> List<Part> {
   without_duplicates(samples.map(sample => {
     lengths = sample.axes.filter_map(axis => Int(try axis))
