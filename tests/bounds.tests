@@ -135,6 +135,17 @@ test "a clash of bounds that only the earlier pairs cause leaves nothing tied" {
   expect Vector.new(declared).lower_ends() == [0.0, 2.0, -infinity]
 }
 
+test "a frozen value that only the earlier pairs put out of bounds leaves nothing tied" {
+  var declared = Declaration.new([series("p", 2), series("q", 2)])
+  declared.bound("p[0]", 0.0, 1.0)
+  declared.freeze("p[1]", 3.0)
+  declared.tie("q[0]", "q[1]")
+  expect refusal(() => declared.tie_parts("p", "q"))
+    == "can't tie p[1], frozen at 3, to p[0], bounded from 0 to 1"
+  vector = Vector.new(declared)
+  expect vector.free_names() == ["p[0]", "q[0]"] and vector.upper_ends() == [1.0, infinity]
+}
+
 test "a refused tie of parts names the entry whose end is in the way" {
   var declared = Declaration.new([series("p", 3), series("q", 3)])
   declared.bound("p[0]", 0.0, 9.0)

@@ -1,7 +1,7 @@
 // Examples of carries without renames. renames.tests has those with them.
 
 import flatvec { Declaration, Entry, Loss, Vector, group, matrix, scalar, series }
-import ./helpers { counting, holding, refusal, texts }
+import ./helpers { bits, counting, holding, refusal, texts }
 
 test "values follow their names when parts are moved, added and grown" {
   earlier = counting([scalar("k"), matrix("m", 2, 2)])
@@ -47,6 +47,20 @@ test "a loss is refused, or else reported with its cause" {
     "x[3] was 4, and is now tied to an entry with another value",
     "x[4] was 5, and is no longer declared",
   ]
+}
+
+test "a refused carry leaves a -0 and a NaN just as they were" {
+  parts = [scalar("a"), scalar("b"), scalar("c")]
+  earlier = counting(parts)
+  var later = holding(parts[..2], [-0.0, F64.nan()])
+  message = if each(false, true) {
+    refusal(() => later.carry_with_renames(earlier, []))
+  } else {
+    refusal(() => later.carry_from(earlier))
+  }
+
+  expect message == "a value would be lost: c was 3, and is no longer declared"
+  expect bits(later.values()) == bits([-0.0, F64.nan()])
 }
 
 test "a value outside its bounds is refused, or else moved to the nearest end and reported" {

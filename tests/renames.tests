@@ -61,6 +61,23 @@ test "freezes, ties and bounds apply to renamed values, whose losses go by their
   ]
 }
 
+test "a renamed NaN that's out of bounds leaves its tied entries as they were, in both carries" {
+  earlier = holding([series("p", 2)], [F64.nan(), 3.0])
+  var declared = Declaration.new([series("q", 2)])
+  declared.tie("q[0]", "q[1]")
+  declared.bound("q", 0.0, 5.0)
+  var later = Vector.new(declared, 1.0)
+  renames = [rename("p", "q")]
+  lost = "p[0] was NaN, and is now out of bounds"
+  expect refusal(() => later.carry_with_renames(earlier, renames))
+    == "a value would be lost: {lost}"
+  expect later.values() == [1.0, 1.0]
+
+  expect texts(later.carry_with_renames_lossy(earlier, renames))
+    == [lost, "p[1] was 3, and is now tied to an entry with another value"]
+  expect later.values() == [1.0, 1.0]
+}
+
 test "a small carry that's refused leaves even the entries that are tied to its own" {
   earlier = holding([group("peak", peak_parts)], [4.0, 9.0, 3.0])
   var declared = Declaration.new([groups("peaks", [3], peak_parts)])
@@ -117,6 +134,32 @@ test "two names can be swapped" {
   var later = Vector.new(Declaration.new(parts))
   later.carry_with_renames(counting(parts), [rename("a", "b"), rename("b", "a")])
   expect later.values() == [2.0, 1.0]
+}
+
+test "two rows can be swapped in a copy of a vector" {
+  earlier = counting([matrix("m", 2, 2)])
+  var later = copy earlier
+  later.carry_with_renames(earlier, [rename("m[0]", "m[1]"), rename("m[1]", "m[0]")])
+  expect later.values() == [3.0, 4.0, 1.0, 2.0]
+}
+
+test "a series that's become a matrix is only carried if it's renamed to a row" {
+  earlier = counting([series("x", 2)])
+  var later = Vector.new(Declaration.new([matrix("x", 2, 2)]))
+  expect texts(later.carry_from_lossy(earlier))
+    == ["x[0] was 1, and is no longer one entry", "x[1] was 2, and is no longer one entry"]
+  expect later.values() == [0.0; 4]
+
+  later.carry_with_renames(earlier, [rename("x", "x[1]")])
+  expect later.values() == [0.0, 0.0, 1.0, 2.0]
+}
+
+test "a missing new name is spelled without the rename's spaces and leading zeros" {
+  earlier = counting([group("g", [scalar("k"), scalar("w")])])
+  var later = Vector.new(Declaration.new([groups("h", [2], [scalar("k")])]))
+  losses = later.carry_with_renames_lossy(earlier, [rename("g", "h[ 01 ]")])
+  expect later.values() == [0.0, 1.0]
+  expect texts(losses) == ["g.w was 2, and the new vector has no entry h[1].w"]
 }
 
 test "renamed parts are matched by indexes and inner names, however their own are written" {
@@ -209,6 +252,15 @@ test "a renamed value replaces another even if it can't arrive itself" {
   expect later.values() == [1.0]
   expect texts(losses)
     == ["a was NaN, and is now out of bounds", "b was 2, and is now replaced by a renamed entry"]
+}
+
+test "a replaced value isn't lost if its entry is frozen at it" {
+  var declared = Declaration.new([scalar("b")])
+  declared.freeze("b", 2.0)
+  var later = Vector.new(declared)
+  losses = later.carry_with_renames_lossy(counting([scalar("a"), scalar("b")]), [rename("a", "b")])
+  expect later.values() == [2.0]
+  expect texts(losses) == ["a was 1, and is now frozen at another value"]
 }
 
 test "of two values that are renamed to one entry, the first in the earlier vector stands" {
