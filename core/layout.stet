@@ -1,6 +1,7 @@
 // Assigns offsets to a declaration's parts, and translates between offsets and names.
 
-part renames, new_names, accepting, spelling, reading, renaming
+part renames, new_names
+part specs/accepting, specs/spelling, specs/reading, specs/renaming
 part proofs/names, proofs/parts, proofs/routes, proofs/sizes, proofs/tails
 
 import ./offset_set { OffsetSet }

@@ -1,6 +1,6 @@
 // Keeps track of which offsets are tied, which are frozen and which are bounded.
 
-part pairs
+part specs/pairs
 
 import graph { UnionFind }
 import ./bounds { Bounds, unbounded }
