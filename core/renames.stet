@@ -1,113 +1,10 @@
-// Matches a layout's entries with those of another, in which some parts have new names.
+// A rename, and the name that it gives an entry. Only a loss needs that name spelled, to say what
+// the later layout lacks. routes.stet finds where renamed entries go.
 
 part of layout
 
 // The name of an entry or a part in an earlier layout, and its name in a later one.
 pub data Rename { from: Text, to: Text }
-
-// For each entry of an earlier layout, its offset in a later one, and the number of the rename that
-// covers it.
-internal data Routes { targets: List<Size?>, renamed_by: List<Size?> }
-  where targets.size == renamed_by.size
-
-fn Routes.is_renamed(self, offset: Int) -> Bool { @renamed_by[offset] is not none }
-
-// Like offsets_in, but an entry that a rename covers is looked for under its new name.
-internal fn Layout.routes_to(self, other: Layout, renames: [Rename]) -> Routes fails Problem {
-  claim succeeds == @can_rename(other, renames)
-  claim if fails problem { @faults_renames(problem, other, renames) }
-  claim if succeeds {
-    result.targets.size == @size and every offset in 0..@size {
-      other.matches(result.targets[offset], new_name(@spelled(offset), renames))
-        and result.renamed_by[offset]
-          == renames.find_where(rename => rename.covers(@spelled(offset)))
-    }
-  }
-
-  var targets = List<Size?>.filled(@size, none), renamed_by = List<Size?>.filled(@size, none)
-  for number, rename in renames {
-    invariant @can_rename(other, renames[..number])
-    invariant every i in 0..@size {
-      renamed_by[i] == renames[..number].find_where(each => each.covers(@spelled(i)))
-    }
-
-    invariant every i in 0..@size {
-      if renamed_by[i] is not none { other.matches(targets[i], new_name(@spelled(i), renames)) }
-    }
-
-    earlier = @select(rename.from) else fail :unknown_earlier_name(rename.from)
-    later = other.select(rename.to) else fail :unknown_new_name(rename.to)
-    prove every i in 0..@size {
-      rename.covers(@spelled(i)) == (earlier.start <= i < earlier.start + earlier.size)
-    } by {
-      @part_has_its_entries(rename.from, i)
-    }
-
-    proof @part_is_well_formed(rename.from)
-    spec before = renamed_by
-    for offset in earlier.start..earlier.start + earlier.size {
-      invariant every i in 0..@size {
-        if earlier.start <= i < offset {
-          renamed_by[i] == number and before[i] is none
-        } else {
-          renamed_by[i] == before[i]
-        }
-      }
-
-      if renamed_by[offset] is not none { fail :renamed_twice(@entry_name(offset)) }
-      proof @counterpart_has_new_name(other, rename, offset)
-      renamed_by[offset] = number
-      targets[offset] = earlier.counterpart(offset, later)
-    }
-  }
-
-  for offset in 0..@size {
-    if renamed_by[offset] is none { targets[offset] = @offset_in(other, offset) }
-  }
-
-  Routes { targets, renamed_by }
-}
-
-// Renames can send several entries to one target. This returns the targets with none for each entry
-// that's replaced there by another, which is the first of them that's renamed.
-internal fn Routes.without_replaced(self) -> List<Size?> {
-  claim result.size == @targets.size and every offset, target in @targets {
-    result[offset] == if @is_replaced(offset) { none } else { target }
-  }
-
-  // No target is left without an entry.
-  claim every target in @targets {
-    if target is not none { result.has(target) }
-  }
-
-  // The renamed entries claim their targets first, and then the others get what's left.
-  var taken = copy @targets, claimed = OffsetSet.new()
-  for offset, target in @targets {
-    invariant every own: Size {
-      claimed.has(own) == any i in 0..offset { @is_renamed(i) and @targets[i] == own }
-    }
-
-    invariant every i in 0..taken.size {
-      taken[i] == if i < offset and @is_renamed(i) and @is_replaced(i) { none } else { @targets[i] }
-    }
-
-    invariant every own: Size {
-      if claimed.has(own) {
-        any i in 0..offset { @is_renamed(i) and taken[i] == own }
-      }
-    }
-
-    if @is_renamed(offset) and target is some(own) {
-      if claimed.has(own) { taken[offset] = none } else { claimed.add(own) }
-    }
-  }
-
-  for offset, target in @targets {
-    if not @is_renamed(offset) and target is some(own) and claimed.has(own) { taken[offset] = none }
-  }
-
-  taken
-}
 
 // Says why this layout has no place for an earlier entry, unless it's just that its name is gone.
 // `number` is that of the rename that covers it.
@@ -120,49 +17,85 @@ internal fn Layout.removal_of(self, name: Str, renames: [Rename], number: Size?)
   if @select(name) is none { none } else { :not_one_entry }
 }
 
-// For one of this part's entries, returns the offset of the entry that has the same indexes and
-// inner name in another part, if there is one.
-fn Selection.counterpart(self, offset: Size, other: Selection) -> Size? {
-  proved require @start <= offset < @start + @size, @is_array(), other.is_array()
+// The entry has to be one that the rename covers, and `to` has to be well formed.
+fn Rename.new_name_of(self, name: Str) -> Text {
+  claim if @covers(name) { result == @applied_to(name) }
 
-  spec tail = tail_at(@shape, @group, offset - @start)
-  spec item = item_size(@group)
-  spec other_item = item_size(other.group)
-
-  claim if offset_of_tail(other.shape, other.group, tail) is some(at) {
-    result == other.start + at
-  } else {
-    result is none
-  }
-
-  if @shape.size != other.shape.size { return none }
-  var rest = offset - @start, stride: Int = @size
-  var start: Size = other.start, other_stride: Size = other.size
-  for axis, length in @shape {
-    invariant stride == volume(@shape[axis..], item) and 0 <= rest < stride
-    invariant other_stride == volume(other.shape[axis..], other_item)
-    invariant offset_in_item(@shape[axis..], item, rest)
-      == offset_in_item(@shape, item, offset - @start)
-    invariant fit(indexes_at(@shape[axis..], item, rest), other.shape[axis..])
-      == fit(tail.indexes, other.shape)
-    invariant start
-        + start_of(indexes_at(@shape[axis..], item, rest), other.shape[axis..], other_item)
-      == other.start + start_of(tail.indexes, other.shape, other_item)
-
-    proof row_is_inside(0, length, volume(@shape[axis + 1..], item))
-    stride /= length
-    index = rest / stride
-    if index >= other.shape[axis] { return none }
-    proof row_is_inside(index, other.shape[axis], volume(other.shape[axis + 1..], other_item))
-    rest %= stride
-    other_stride /= other.shape[axis]
-    start += index * other_stride
-  }
-
-  group = @group else return if other.group is none { start } else { none }
-  start + try (try other.group).find_entry(group.entry_name(rest))
+  (indexes, inner) = split_tail(name, @from)
+  var new = ""
+  add_with_tail(edit new, @to, indexes, inner)
+  new
 }
 
-spec fn Selection.is_array(self) -> Bool {
-  @size == volume(@shape, item_size(@group)) and every length in @shape { length >= 0 }
+// Returns the indexes and the inner name that follow a part's name in that of one of its entries.
+fn split_tail(entry_name: Str, part_name: Str) -> (List<Int>, Str?) {
+  decreases part_name.size
+
+  claim if tail_after(entry_name, part_name) is some(tail) { tail.is_made_of(result.0, result.1) }
+
+  (entry_step, entry_rest) = entry_name.cut('.')
+  (part_step, part_rest) = part_name.cut('.')
+  if part_rest is some(inner_part) {
+    // allow(deep-input): a name that has been found is no deeper than the layout's groups.
+    return split_tail(entry_rest else panic("the entry is in the part"), inner_part)
+  }
+
+  var indexes = indexes_in(entry_step)
+  indexes.remove_range(0, indexes_in(part_step).size)
+  (indexes, entry_rest)
+}
+
+// The part's own indexes are spelled afresh, since they may have spaces and leading zeros.
+fn add_with_tail(edit name: Text, part_name: Str, indexes: [Int], inner: Str?) {
+  decreases part_name.size
+
+  claim every tail: Tail {
+    if tail.is_made_of(indexes, inner) { name == old name + with_tail(part_name, tail) }
+  }
+
+  (step, rest) = part_name.cut('.')
+  name.add(step.cut('[').0)
+  if rest is some(inner_part) {
+    add_indexes(edit name, indexes_in(step))
+    name.push('.')
+
+    // allow(deep-input): a name that has been found is no deeper than the layout's groups.
+    add_with_tail(edit name, inner_part, indexes, inner)
+  } else {
+    add_indexes(edit name, indexes_in(step) + indexes)
+    if inner is some(inner_name) {
+      name.push('.')
+      name.add(inner_name)
+    }
+  }
+}
+
+// Reads the indexes of what's between two dots of a name that has been found.
+fn indexes_in(step: Str) -> List<Int> {
+  claim read_step(step) is some(read) and read.indexes == result
+
+  rest = step.cut('[').1 else return []
+  list = rest.strip_suffix("]") else panic("a name that's found closes its brackets")
+  var indexes = List<Int>()
+  for digits in list.split(',') {
+    invariant indexes + read_indexes(_rest.remaining()) == read_indexes(list.bytes.parts(','))
+
+    indexes.push(digits.trim().bytes.parse_digits(10) else panic("a found index is a number"))
+  }
+
+  indexes
+}
+
+fn add_indexes(edit name: Text, indexes: [Int]) {
+  claim name == old name + spelled_step([], indexes)
+
+  for axis, index in indexes {
+    invariant name + after(if axis == 0 { '[' } else { ',' }, indexes[axis..])
+      == old name + after('[', indexes)
+
+    name.push(if axis == 0 { '[' } else { ',' })
+    name.add_int(index)
+  }
+
+  if not indexes.is_empty() { name.push(']') }
 }

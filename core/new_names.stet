@@ -1,86 +1,0 @@
-// Spells the name that a rename gives an entry, for a loss to say what the later layout lacks.
-
-part of layout
-
-// The entry has to be one that the rename covers, and `to` has to be well formed.
-fn Rename.new_name_of(self, name: Str) -> Text {
-  claim if @covers(name) { result == @applied_to(name) }
-
-  (indexes, inner) = split_tail(name, @from)
-  var new = ""
-  add_with_tail(edit new, @to, indexes, inner)
-  new
-}
-
-// Returns the indexes and the inner name that follow a part's name in that of one of its entries.
-fn split_tail(entry_name: Str, part_name: Str) -> (List<Int>, Str?) {
-  decreases part_name.size
-
-  claim if tail_after(entry_name, part_name) is some(tail) { tail.is_made_of(result.0, result.1) }
-
-  (entry_step, entry_rest) = entry_name.cut('.')
-  (part_step, part_rest) = part_name.cut('.')
-  if part_rest is some(inner_part) {
-    // allow(deep-input): a name that has been found is no deeper than the layout's groups.
-    return split_tail(entry_rest else panic("the entry is in the part"), inner_part)
-  }
-
-  var indexes = indexes_in(entry_step)
-  indexes.remove_range(0, indexes_in(part_step).size)
-  (indexes, entry_rest)
-}
-
-// The part's own indexes are spelled afresh, since they may have spaces and leading zeros.
-fn add_with_tail(edit name: Text, part_name: Str, indexes: [Int], inner: Str?) {
-  decreases part_name.size
-
-  claim every tail: Tail {
-    if tail.is_made_of(indexes, inner) { name == old name + with_tail(part_name, tail) }
-  }
-
-  (step, rest) = part_name.cut('.')
-  name.add(step.cut('[').0)
-  if rest is some(inner_part) {
-    add_indexes(edit name, indexes_in(step))
-    name.push('.')
-
-    // allow(deep-input): a name that has been found is no deeper than the layout's groups.
-    add_with_tail(edit name, inner_part, indexes, inner)
-  } else {
-    add_indexes(edit name, indexes_in(step) + indexes)
-    if inner is some(inner_name) {
-      name.push('.')
-      name.add(inner_name)
-    }
-  }
-}
-
-// Reads the indexes of what's between two dots of a name that has been found.
-fn indexes_in(step: Str) -> List<Int> {
-  claim read_step(step) is some(read) and read.indexes == result
-
-  rest = step.cut('[').1 else return []
-  list = rest.strip_suffix("]") else panic("a name that's found closes its brackets")
-  var indexes = List<Int>()
-  for digits in list.split(',') {
-    invariant indexes + read_indexes(_rest.remaining()) == read_indexes(list.bytes.parts(','))
-
-    indexes.push(digits.trim().bytes.parse_digits(10) else panic("a found index is a number"))
-  }
-
-  indexes
-}
-
-fn add_indexes(edit name: Text, indexes: [Int]) {
-  claim name == old name + spelled_step([], indexes)
-
-  for axis, index in indexes {
-    invariant name + after(if axis == 0 { '[' } else { ',' }, indexes[axis..])
-      == old name + after('[', indexes)
-
-    name.push(if axis == 0 { '[' } else { ',' })
-    name.add_int(index)
-  }
-
-  if not indexes.is_empty() { name.push(']') }
-}
