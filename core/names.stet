@@ -39,13 +39,12 @@ internal fn Layout.entry_name(self, offset: Int) -> Text {
   name
 }
 
+// This spells each index as it works it out. Listing them for add_indexes would take an allocation
+// for every name.
 fn Layout.add_name(self, edit name: Text, offset: Int) {
   claim if 0 <= offset < @size { name == old name + @spelled(offset) }
 
-  number = @members.partition_point(each => each.start + each.size <= offset)
-  member = @members[number]
-  prove if 0 <= offset < @size { member.covers(offset) and @member_at(offset) == number }
-
+  member = @members[@find_member(offset)]
   name.add(member.name)
   spec stem = name
   var rest = offset - member.start, stride: Int = member.size
@@ -56,9 +55,8 @@ fn Layout.add_name(self, edit name: Text, offset: Int) {
         and 0 <= rest < stride
         and offset_in_item(member.shape[axis..], item, rest)
           == offset_in_item(member.shape, item, offset - member.start)
-        and name
-            + after(if axis == 0 { '[' } else { ',' }, indexes_at(member.shape[axis..], item, rest))
-          == stem + after('[', indexes_at(member.shape, item, offset - member.start))
+        and name + spelled_from(axis, indexes_at(member.shape[axis..], item, rest))
+          == stem + spelled_from(0, indexes_at(member.shape, item, offset - member.start))
     }
 
     proof if length > 0 {
@@ -66,21 +64,45 @@ fn Layout.add_name(self, edit name: Text, offset: Int) {
     }
 
     stride /= length
-    name.push(if axis == 0 { '[' } else { ',' })
-    name.add_int(rest / stride)
+    add_index(edit name, rest / stride, axis, member.shape.size)
     rest %= stride
   }
 
-  if not member.shape.is_empty() { name.push(']') }
   if member.group is some(group) {
     name.push('.')
     group.add_name(edit name, rest)
   }
 }
 
+fn add_indexes(edit name: Text, indexes: [Int]) {
+  claim name == old name + spelled_step([], indexes)
+
+  for axis, index in indexes {
+    invariant name + spelled_from(axis, indexes[axis..]) == old name + spelled_from(0, indexes)
+
+    add_index(edit name, index, axis, indexes.size)
+  }
+}
+
+// Spells one of the indexes in a name such as `m[1,2]`, with the brackets or the comma beside it.
+fn add_index(edit name: Text, index: Int, axis: Size, axis_count: Size) {
+  name.push(if axis == 0 { '[' } else { ',' })
+  name.add_int(index)
+  if axis == axis_count - 1 { name.push(']') }
+}
+
 // Describes an entry for a refusal.
 internal fn Layout.entry(self, offset: Int, value: F64) -> Entry {
   Entry { name: @entry_name(offset), value }
+}
+
+// Returns the number of the member that has the entry at an offset.
+fn Layout.find_member(self, offset: Int) -> Size {
+  claim if 0 <= offset < @size {
+    result < @members.size and @members[result].covers(offset) and @member_at(offset) == result
+  }
+
+  @members.partition_point(each => each.start + each.size <= offset)
 }
 
 // Returns the offset of one entry.
@@ -162,7 +184,8 @@ fn Member.whole(self) -> Selection {
   Selection { start: @start, size: @size, shape: @shape, group: @group }
 }
 
-// Selects the items that have some first indexes, which are separated by commas.
+// Selects the items that have some first indexes, which are separated by commas. This uses each
+// index as it reads it. Listing them with indexes_in would take an allocation for every lookup.
 fn Member.index(self, list: Str) -> Selection? {
   from self
 
@@ -188,7 +211,7 @@ fn Member.index(self, list: Str) -> Selection? {
     invariant shape.size - _rest.remaining().size == @shape.size - indexes.size
     invariant shape.size <= @shape.size and shape == @shape[@shape.size - shape.size..]
 
-    index = try digits.trim().bytes.parse_digits(10)
+    index = try read_index(digits)
     length = try shape.first()
     if index >= length { return none }
     proof row_is_inside(index, length, volume(shape[1..], item))
@@ -199,3 +222,22 @@ fn Member.index(self, list: Str) -> Selection? {
 
   Selection { start, size, shape, group: @group }
 }
+
+// Reads the indexes of what's between two dots of a name that has been found.
+fn indexes_in(step: Str) -> List<Int> {
+  claim read_step(step) is some(read) and read.indexes == result
+
+  rest = step.cut('[').1 else return []
+  list = rest.strip_suffix("]") else panic("a name that's found closes its brackets")
+  var indexes = List<Int>()
+  for digits in list.split(',') {
+    invariant indexes + read_indexes(_rest.remaining()) == read_indexes(list.bytes.parts(','))
+
+    indexes.push(read_index(digits) else panic("a found index is a number"))
+  }
+
+  indexes
+}
+
+// An index may have leading zeros, and spaces around it.
+fn read_index(digits: Str) -> Int? { digits.trim().bytes.parse_digits(10) }

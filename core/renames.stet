@@ -69,33 +69,3 @@ fn add_with_tail(edit name: Text, part_name: Str, indexes: [Int], inner: Str?) {
     }
   }
 }
-
-// Reads the indexes of what's between two dots of a name that has been found.
-fn indexes_in(step: Str) -> List<Int> {
-  claim read_step(step) is some(read) and read.indexes == result
-
-  rest = step.cut('[').1 else return []
-  list = rest.strip_suffix("]") else panic("a name that's found closes its brackets")
-  var indexes = List<Int>()
-  for digits in list.split(',') {
-    invariant indexes + read_indexes(_rest.remaining()) == read_indexes(list.bytes.parts(','))
-
-    indexes.push(digits.trim().bytes.parse_digits(10) else panic("a found index is a number"))
-  }
-
-  indexes
-}
-
-fn add_indexes(edit name: Text, indexes: [Int]) {
-  claim name == old name + spelled_step([], indexes)
-
-  for axis, index in indexes {
-    invariant name + after(if axis == 0 { '[' } else { ',' }, indexes[axis..])
-      == old name + after('[', indexes)
-
-    name.push(if axis == 0 { '[' } else { ',' })
-    name.add_int(index)
-  }
-
-  if not indexes.is_empty() { name.push(']') }
-}

@@ -24,7 +24,7 @@ fn Layout.offset_in(self, other: Layout, offset: Size) -> Size? {
 
   claim other.matches(result, @spelled(offset))
 
-  number = @members.partition_point(each => each.start + each.size <= offset)
+  number = @find_member(offset)
   member = @members[number]
   proof @namesake_is_counterpart(other, number, offset)
   namesake = other.members[try other.member_numbers.get(member.name)]

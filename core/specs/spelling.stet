@@ -34,6 +34,15 @@ spec fn spelled_step(name: [u8], indexes: [Int]) -> [u8] {
   if indexes.is_empty() { name } else { name + after('[', indexes) + [']'] }
 }
 
+// What's left of a step to spell, when these are its indexes from some axis on.
+spec fn spelled_from(axis: Int, indexes: [Int]) -> [u8] {
+  if indexes.is_empty() {
+    []
+  } else {
+    after(if axis == 0 { '[' } else { ',' }, indexes) + [']']
+  }
+}
+
 // The indexes in decimal, with `opener` before the first and a comma before each of the rest.
 spec fn after(opener: u8, indexes: [Int]) -> [u8] {
   if indexes.is_empty() { return [] }
