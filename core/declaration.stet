@@ -283,7 +283,7 @@ pub fn Declaration.freeze(edit self, name: Str, value: F64) fails Problem {
   }
 
   offset = @layout.offset_of(name)
-  if @marks.frozen_value(offset) is some(held) and not is_same(held, value) {
+  if @marks.find_frozen(offset) is some(held) and not is_same(held, value) {
     fail :frozen(Entry { name, value: held })
   }
 
@@ -330,7 +330,7 @@ pub fn Declaration.freeze_part(edit self, name: Str, values: [F64]) fails Proble
     }
 
     offset = span.start + i
-    if @marks.frozen_value(offset) is some(held) and not is_same(held, value) {
+    if @marks.find_frozen(offset) is some(held) and not is_same(held, value) {
       fail :frozen(@layout.entry(offset, held))
     }
 
@@ -428,7 +428,7 @@ pub fn Declaration.bound(edit self, name: Str, lower: F64, upper: F64) fails Pro
       fail :no_overlap(BoundedEntry { name: @layout.entry_name(offset), bounds }, given)
     }
 
-    if @marks.frozen_value(offset) is some(held) and not given.contains(held) {
+    if @marks.find_frozen(offset) is some(held) and not given.contains(held) {
       fail :excludes_frozen(@layout.entry(offset, held), given)
     }
   }

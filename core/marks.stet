@@ -1,4 +1,10 @@
 // Keeps track of which offsets are tied, which are frozen and which are bounded.
+//
+// There are three ways to read an entry's frozen value or its bounds:
+// - `find_frozen` and `find_bounds` take any entry, and are the usual ones to call. They edit the
+//   marks, since finding a leader shortens the paths to it.
+// - `frozen_under` and `bounds_under` only read, but have to be given the entry's leader.
+// - `frozen_at` and `bounds_at` are only for claims.
 
 part specs/pairs
 
@@ -280,13 +286,6 @@ pub fn Marks.thaw(edit self, entry: Size) {
   _ = @frozen.swap_remove(leader)
 }
 
-pub fn Marks.frozen_value(edit self, entry: Size) -> F64? {
-  claim identical(result, @frozen_at(entry)) and @means_the_same(old self)
-
-  leader = @ties.find(entry)
-  @frozen.get(leader)
-}
-
 pub fn Marks.narrow(edit self, entry: Size, bounds: Bounds) {
   proved require @can_bound(entry, bounds)
 
@@ -301,6 +300,19 @@ pub fn Marks.unbound(edit self, entry: Size) {
 
   leader = @ties.find(entry)
   _ = @bounds.swap_remove(leader)
+}
+
+pub fn Marks.find_leader(edit self, entry: Size) -> Size {
+  claim result == @leader(entry) and @means_the_same(old self)
+
+  @ties.find(entry)
+}
+
+pub fn Marks.find_frozen(edit self, entry: Size) -> F64? {
+  claim identical(result, @frozen_at(entry)) and @means_the_same(old self)
+
+  leader = @ties.find(entry)
+  @frozen.get(leader)
 }
 
 pub fn Marks.find_bounds(edit self, entry: Size) -> Bounds {
@@ -426,7 +438,7 @@ fn Marks.frozen_source(edit self, edit trial: Marks, entries: [Size], place: Siz
   claim identical(@frozen_at(entries[result]), (old trial).frozen_at(place))
   claim result == place or @frozen_at(entries[place]) is none
 
-  if @frozen_value(entries[place]) is not none { return place }
+  if @find_frozen(entries[place]) is not none { return place }
   leader = trial.find_leader(place)
   for other, entry in entries {
     invariant @means_the_same(old self) and trial.means_the_same(old trial)
@@ -434,7 +446,7 @@ fn Marks.frozen_source(edit self, edit trial: Marks, entries: [Size], place: Siz
       (old trial).leader(q) != leader or (old self).frozen_at(entries[q]) is none
     }
 
-    if trial.find_leader(other) == leader and @frozen_value(entry) is not none { return other }
+    if trial.find_leader(other) == leader and @find_frozen(entry) is not none { return other }
   }
 
   // The search can't come up empty.
@@ -474,12 +486,6 @@ fn Marks.bounds_source(
   panic("each end comes from a bounded entry")
 }
 
-pub fn Marks.find_leader(edit self, entry: Size) -> Size {
-  claim result == @leader(entry) and @means_the_same(old self)
-
-  @ties.find(entry)
-}
-
 // Returns the leader of each entry below size.
 pub fn Marks.leaders(self, size: Size) -> List<Size> {
   claim result.size == size
@@ -490,7 +496,7 @@ pub fn Marks.leaders(self, size: Size) -> List<Size> {
 }
 
 // The value at which a leader's set is frozen.
-pub fn Marks.value_under(self, leader: Size) -> F64? { @frozen.get(leader) }
+pub fn Marks.frozen_under(self, leader: Size) -> F64? { @frozen.get(leader) }
 
 // The bounds of a leader's set.
 pub fn Marks.bounds_under(self, leader: Size) -> Bounds { @bounds.get(leader) else unbounded }

@@ -67,7 +67,7 @@ pub fn Packing.new(marks: Marks, size: Size) -> Packing {
 
     if leader < offset {
       slots.push(slots[leader])
-    } else if marks.value_under(leader) is some(value) {
+    } else if marks.frozen_under(leader) is some(value) {
       slots.push(:frozen(value))
     } else {
       slots.push(:free(leaders.size))
