@@ -1,9 +1,11 @@
 // Lets the user tie, freeze and bound entries by name.
 
+part proofs/ties
+
 import ./bounds { Bounds }
 import ./floats { is_same }
 import ./layout { Layout, Part, are_acceptable }
-import ./marks { Limit, Marks, Pairs }
+import ./marks { Conflict, Limit, Marks, Pairs, pairs_of }
 import ./problem { BoundedEntry, Entry, Problem, check_size }
 
 // A vector's parts, and which of their entries are tied, frozen or bounded.
@@ -170,48 +172,13 @@ pub fn Declaration.tie_parts(edit self, first: Str, second: Str) fails Problem {
 
   one = @layout.span_of(first)
   other = @layout.span_of(second)
-  spec pairs = Pairs { a: one.start, b: other.start, count: one.size() }
-
-  // There's nothing to tie here, and both halves of the trial might not fit in 2^32 entries.
-  if one == other {
-    proof before.self_ties_change_nothing(pairs)
-    return
-  }
-
-  a = one.offsets()
-  b = other.offsets()
-
-  // One tie can cause a clash in a later one, so they're all tried on a copy first.
-  entries = a + b
-  var trial = @marks.excerpt(entries)
-  for i in 0..a.size {
-    invariant trial.previews(before, pairs.first(i), entries) and before.can_tie(pairs.first(i))
-    invariant trial.spreads(before, entries)
-    invariant trial.narrows(before, entries)
-
-    prove entries[i] == pairs.a + i and entries[a.size + i] == pairs.b + i
-    trial.tie(i, a.size + i) catch clash {
-      prove before.clashes_at(pairs, i)
-      (source_a, limit_a) = @marks.source(edit trial, entries, i, clash.first, clash.second)
-      (source_b, limit_b) = @marks.source(edit trial, entries, a.size + i, clash.second, limit_a)
-      name_a = @layout.entry_name(source_a)
-      name_b = @layout.entry_name(source_b)
-      spec declared = old self
-      proof declared.source_explains(name_a, source_a, limit_a, pairs.a + i, pairs.first(i))
-      proof declared.source_explains(name_b, source_b, limit_b, pairs.b + i, pairs.first(i))
-      problem = tie_refusal(name_a, limit_a, name_b, limit_b)
-      prove declared.explains_pair(problem, pairs, i)
-      fail problem
-    }
-  }
-
-  for i in 0..a.size {
-    invariant @marks.adds_ties(before, pairs.first(i))
-    invariant every k in 0..i { @marks.are_tied(a[k], b[k]) }
-
-    // The trial is exact, so the panic below can't be reached.
-    prove not @marks.are_frozen_apart(a[i], b[i]) and not @marks.are_bounded_apart(a[i], b[i])
-    @marks.tie(a[i], b[i]) catch _ { panic("the trial found no clash") }
+  spec declared = self
+  @marks.tie_spans(one, other) catch conflict {
+    name_a = @layout.entry_name(conflict.first.entry)
+    name_b = @layout.entry_name(conflict.second.entry)
+    problem = tie_refusal(name_a, conflict.first.limit, name_b, conflict.second.limit)
+    proof declared.refusal_explains(problem, conflict, name_a, name_b, pairs_of(one, other))
+    fail problem
   }
 }
 
@@ -236,26 +203,6 @@ spec fn Declaration.explains_pair(self, problem: Problem, pairs: Pairs, k: Int) 
       and ((@would_freeze(one, a, earlier) and @would_bound(other, b, earlier))
         or (@would_freeze(one, b, earlier) and @would_bound(other, a, earlier)))
     else => false
-  }
-}
-
-proof fn Declaration.source_explains(
-  self,
-  name: Str,
-  source: Int,
-  limit: Limit,
-  offset: Int,
-  pairs: Pairs,
-) {
-  require 0 <= source < @layout.size,
-    name == @layout.spelled(source),
-    @marks.has_limit(source, limit)
-  require @marks.chain_after(pairs, source) == @marks.chain_after(pairs, offset)
-  require limit is :bounded(_) or source == offset or @marks.frozen_at(offset) is none
-
-  claim match limit {
-    :frozen(value) => @would_freeze(Entry { name, value }, offset, pairs)
-    :bounded(bounds) => @would_bound(BoundedEntry { name, bounds }, offset, pairs)
   }
 }
 

@@ -6,11 +6,12 @@
 // - `frozen_under` and `bounds_under` only read, but have to be given the entry's leader.
 // - `frozen_at` and `bounds_at` are only for claims.
 
-part specs/pairs
+part part_ties, specs/pairs
 
 import graph { UnionFind }
 import ./bounds { Bounds, unbounded }
 import ./floats { is_same }
+import ./layout { Span }
 
 // The first of a set of tied entries is its leader. A frozen value and bounds are kept once, under
 // the leader, so a set can't be partly frozen or partly bounded.
@@ -24,13 +25,6 @@ pub type Limit = frozen(value: F64) | bounded(bounds: Bounds)
 
 // The limits of two entries, which no one value can keep.
 pub data Clash { first: Limit, second: Limit }
-
-fn Limit.fits(self, bounds: Bounds) -> Bool {
-  match self {
-    :frozen(value) => bounds.contains(value)
-    :bounded(own) => bounds.meets(own)
-  }
-}
 
 pub spec fn Marks.leader(self, entry: Int) -> Int { @ties.smallest_in_set(entry) }
 
@@ -321,169 +315,6 @@ pub fn Marks.find_bounds(edit self, entry: Size) -> Bounds {
   if not @has_bounds() { return unbounded }
   leader = @ties.find(entry)
   @bounds_under(leader)
-}
-
-// Returns the marks of just some entries, which are numbered by their places in the list.
-pub fn Marks.excerpt(edit self, entries: [Size]) -> Marks {
-  claim @means_the_same(old self)
-  claim every p, entry in entries { identical(result.frozen_at(p), @frozen_at(entry)) }
-  claim every p, entry in entries { identical(result.bounds_at(p), @bounds_at(entry)) }
-  claim every p, one in entries {
-    every q, other in entries { result.are_tied(p, q) == @are_tied(one, other) }
-  }
-
-  spec before = self
-  var excerpt = Marks.new(), first_places = Map<Size, Size>()
-  for place, entry in entries {
-    invariant @means_the_same(before)
-    invariant every leader, first in first_places {
-      first < place and before.leader(entries[first]) == leader
-    }
-
-    invariant every p in 0..place {
-      first_places.get(before.leader(entries[p])) is some(first) and excerpt.leader(p) == first
-    }
-
-    invariant every p in 0..place {
-      identical(excerpt.frozen_at(p), before.frozen_at(entries[p]))
-    }
-
-    invariant every p in 0..place {
-      identical(excerpt.bounds_at(p), before.bounds_at(entries[p]))
-    }
-
-    invariant every p: Size {
-      p < place
-        or (excerpt.leader(p) == p and not excerpt.frozen.has(p) and not excerpt.bounds.has(p))
-    }
-
-    leader = @ties.find(entry)
-    first = first_places.get_or_insert(leader, place)
-    _ = excerpt.ties.union(first, place)
-    if @frozen.get(leader) is some(value) { excerpt.frozen[first] = value }
-    if @bounds.get(leader) is some(bounds) { excerpt.bounds[first] = bounds }
-  }
-
-  excerpt
-}
-
-// This is an excerpt in which ties have spread the frozen values, and haven't changed or added any.
-pub spec fn Marks.spreads(self, marks: Marks, entries: [Size]) -> Bool {
-  every p, entry in entries {
-    if marks.frozen_at(entry) is not none {
-      identical(@frozen_at(p), marks.frozen_at(entry))
-    } else {
-      @frozen_at(p) is none
-        or any q in 0..entries.size { @are_tied(p, q) and marks.frozen_at(entries[q]) is not none }
-    }
-  }
-}
-
-// This is an excerpt in which ties have only narrowed the bounds, and each end is that of an entry
-// in the same chain.
-pub spec fn Marks.narrows(self, marks: Marks, entries: [Size]) -> Bool {
-  (every p in 0..entries.size {
-    any q in 0..entries.size {
-      @are_tied(p, q) and marks.bounds_at(entries[q]).lower == @bounds_at(p).lower
-    }
-  })
-    and every p in 0..entries.size {
-      any q in 0..entries.size {
-        @are_tied(p, q) and marks.bounds_at(entries[q]).upper == @bounds_at(p).upper
-      }
-    }
-}
-
-// Traces a limit of a place in an excerpt, which clashes with another limit, to an entry that has
-// one of its own that clashes too. Returns that entry and its limit.
-pub fn Marks.source(
-  edit self,
-  edit trial: Marks,
-  entries: [Size],
-  place: Size,
-  limit: Limit,
-  other: Limit,
-) -> (Size, Limit) {
-  proved require place < entries.size
-    and trial.has_limit(place, limit)
-    and limit.clashes_with(other)
-  proved require trial.spreads(self, entries) and trial.narrows(self, entries)
-
-  claim @means_the_same(old self) and trial.means_the_same(old trial)
-  claim any p in 0..entries.size { entries[p] == result.0 and (old trial).are_tied(p, place) }
-  claim (old self).has_limit(result.0, result.1) and result.1.clashes_with(other)
-  claim if limit is :frozen(_) {
-    identical(result.1, limit)
-      and (result.0 == entries[place] or (old self).frozen_at(entries[place]) is none)
-  } else {
-    result.1 is :bounded(_)
-  }
-
-  if limit is :frozen(_) {
-    return (entries[@frozen_source(edit trial, entries, place)], limit)
-  }
-
-  entry = entries[@bounds_source(edit trial, entries, place, other)]
-  (entry, :bounded(@find_bounds(entry)))
-}
-
-// A place in an excerpt may be frozen only by the ties that were tried there. This returns a place
-// in its chain whose entry really is frozen, which is the same place if possible.
-fn Marks.frozen_source(edit self, edit trial: Marks, entries: [Size], place: Size) -> Size {
-  proved require place < entries.size and trial.frozen_at(place) is not none
-  proved require trial.spreads(self, entries)
-
-  claim @means_the_same(old self) and trial.means_the_same(old trial)
-  claim result < entries.size and (old trial).are_tied(result, place)
-  claim identical(@frozen_at(entries[result]), (old trial).frozen_at(place))
-  claim result == place or @frozen_at(entries[place]) is none
-
-  if @find_frozen(entries[place]) is not none { return place }
-  leader = trial.find_leader(place)
-  for other, entry in entries {
-    invariant @means_the_same(old self) and trial.means_the_same(old trial)
-    invariant every q in 0..other {
-      (old trial).leader(q) != leader or (old self).frozen_at(entries[q]) is none
-    }
-
-    if trial.find_leader(other) == leader and @find_frozen(entry) is not none { return other }
-  }
-
-  // The search can't come up empty.
-  prove false
-  panic("a frozen value comes from a frozen entry")
-}
-
-// Like frozen_source, for bounds that a limit doesn't fit. Each end of an overlap is an end of one
-// entry's bounds, so one entry is enough to rule the limit out.
-fn Marks.bounds_source(
-  edit self,
-  edit trial: Marks,
-  entries: [Size],
-  place: Size,
-  limit: Limit,
-) -> Size {
-  proved require place < entries.size and not limit.fits(trial.bounds_at(place))
-  proved require trial.narrows(self, entries)
-
-  claim @means_the_same(old self) and trial.means_the_same(old trial)
-  claim result < entries.size and (old trial).are_tied(result, place)
-  claim not limit.fits((old self).bounds_at(entries[result]))
-
-  if not limit.fits(@find_bounds(entries[place])) { return place }
-  leader = trial.find_leader(place)
-  for other, entry in entries {
-    invariant @means_the_same(old self) and trial.means_the_same(old trial)
-    invariant every q in 0..other {
-      (old trial).leader(q) != leader or limit.fits((old self).bounds_at(entries[q]))
-    }
-
-    if trial.find_leader(other) == leader and not limit.fits(@find_bounds(entry)) { return other }
-  }
-
-  // The search can't come up empty.
-  prove false
-  panic("each end comes from a bounded entry")
 }
 
 // Returns the leader of each entry below size.
