@@ -85,7 +85,7 @@ fn add_indexes(edit name: Text, indexes: [Int]) {
 }
 
 // Spells one of the indexes in a name such as `m[1,2]`, with the brackets or the comma beside it.
-fn add_index(edit name: Text, index: Int, axis: Size, axis_count: Size) {
+inline fn add_index(edit name: Text, index: Int, axis: Size, axis_count: Size) {
   name.push(if axis == 0 { '[' } else { ',' })
   name.add_int(index)
   if axis == axis_count - 1 { name.push(']') }
@@ -240,4 +240,4 @@ fn indexes_in(step: Str) -> List<Int> {
 }
 
 // An index may have leading zeros, and spaces around it.
-fn read_index(digits: Str) -> Int? { digits.trim().bytes.parse_digits(10) }
+inline fn read_index(digits: Str) -> Int? { digits.trim().bytes.parse_digits(10) }
