@@ -3,10 +3,10 @@
 part proofs/ties
 
 import ./bounds { Bounds }
-import ./floats { is_same }
 import ./layout { Layout, Part, are_acceptable }
 import ./marks { Conflict, Limit, Marks, Pairs, pairs_of }
 import ./problem { BoundedEntry, Entry, Problem, check_size }
+import ./writes { Write }
 
 // A vector's parts, and which of their entries are tied, frozen or bounded.
 pub type Declaration { pub readonly layout: Layout, internal readonly marks: Marks }
@@ -230,12 +230,7 @@ pub fn Declaration.freeze(edit self, name: Str, value: F64) fails Problem {
   }
 
   offset = @layout.offset_of(name)
-  if @marks.find_frozen(offset) is some(held) and not is_same(held, value) {
-    fail :frozen(Entry { name, value: held })
-  }
-
-  bounds = @marks.find_bounds(offset)
-  if not bounds.contains(value) { fail :out_of_bounds(Entry { name, value }, bounds) }
+  @marks.find_access(offset).check(value, () => name)
   @marks.freeze(offset, value)
 }
 
@@ -263,31 +258,20 @@ pub fn Declaration.freeze_part(edit self, name: Str, values: [F64]) fails Proble
   span = @layout.span_of(name)
   check_size(values, span.size())
 
-  // For each leader, the index of the first value that's meant for its set.
-  var first_values = Map<Size, Size>()
-  for i, value in values {
+  var write = Write.new(@layout, span.start, values)
+  for i in 0..values.size {
     invariant @marks.means_the_same(before) and before.can_freeze(span.start, values[..i])
-    invariant every leader, index in first_values {
+    invariant every leader, index in write.first_values {
       index < i and before.leader(span.start + index) == leader
     }
 
     invariant every k in 0..i {
-      first_values.get(before.leader(span.start + k)) is some(index)
-        and identical(values[index], values[k])
+      before.frozen_at(span.start + k) is not none
+        or (write.first_values.get(before.leader(span.start + k)) is some(index)
+          and identical(values[index], values[k]))
     }
 
-    offset = span.start + i
-    if @marks.find_frozen(offset) is some(held) and not is_same(held, value) {
-      fail :frozen(@layout.entry(offset, held))
-    }
-
-    bounds = @marks.find_bounds(offset)
-    if not bounds.contains(value) { fail :out_of_bounds(@layout.entry(offset, value), bounds) }
-
-    first = first_values.get_or_insert(@marks.find_leader(offset), i)
-    if not is_same(values[first], value) {
-      fail :tied(@layout.entry(span.start + first, values[first]), @layout.entry(offset, value))
-    }
+    write.check(i, @marks.find_access(span.start + i))
   }
 
   for i, value in values {

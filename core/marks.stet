@@ -12,6 +12,7 @@ import graph { UnionFind }
 import ./bounds { Bounds, unbounded }
 import ./floats { is_same }
 import ./layout { Span }
+import ./writes { Access }
 
 // The first of a set of tied entries is its leader. A frozen value and bounds are kept once, under
 // the leader, so a set can't be partly frozen or partly bounded.
@@ -315,6 +316,19 @@ pub fn Marks.find_bounds(edit self, entry: Size) -> Bounds {
   if not @has_bounds() { return unbounded }
   leader = @ties.find(entry)
   @bounds_under(leader)
+}
+
+pub inline fn Marks.find_access(edit self, entry: Size) -> Access {
+  claim @means_the_same(old self)
+  claim match result {
+    :frozen(value) => identical(@frozen_at(entry), some(value))
+    :free(bounds, chain) =>
+      @frozen_at(entry) is none and identical(bounds, @bounds_at(entry)) and chain == @leader(entry)
+  }
+
+  leader = @ties.find(entry)
+  if @frozen_under(leader) is some(value) { return :frozen(value) }
+  :free(if @has_bounds() { @bounds_under(leader) } else { unbounded }, chain: leader)
 }
 
 // Returns the leader of each entry below size.

@@ -2,6 +2,7 @@
 
 import ./bounds { Bounds, unbounded }
 import ./marks { Marks }
+import ./writes { Access }
 
 // Where an entry's value is.
 pub type Slot = free(position: Size) | frozen(value: F64)
@@ -92,3 +93,10 @@ pub fn Packing.bounds_at(self, offset: Int) -> Bounds {
 
 // The bounds that the entries at a free position share.
 pub fn Packing.free_bounds(self, position: Int) -> Bounds { @bounds_at(@leaders[position]) }
+
+pub fn Packing.access_at(self, offset: Int) -> Access {
+  match @slots[offset] {
+    :frozen(value) => :frozen(value)
+    :free(position) => :free(@bounds_at(offset), chain: position)
+  }
+}

@@ -8,6 +8,7 @@ import ./floats { is_same }
 import ./layout { Layout, Rename, new_name }
 import ./packing { Packing }
 import ./problem { Cause, Loss, Problem, check_size }
+import ./writes { Write }
 
 // Only the free values can be written, and each is stored once. So tied entries can't drift apart,
 // and frozen ones can't move. No value is ever outside its bounds.
@@ -299,36 +300,22 @@ fn Vector.check_write(self, start: Size, values: [F64]) fails Problem {
   claim succeeds == @can_hold(start, values)
   claim if fails problem { @explains(problem, start, values) }
 
-  // For each free position, the index of the first value that's meant for it.
-  var first_writes = Map<Size, Size>()
-  for i, value in values {
-    invariant every position, index in first_writes {
+  var write = Write.new(@layout, start, values)
+  for i in 0..values.size {
+    invariant every position, index in write.first_values {
       index < i and @position_at(start + index) == position
     }
 
     invariant every k in 0..i {
       match @packing.slots[start + k] {
         :frozen(held) => identical(held, values[k])
-        :free(p) => first_writes.get(p) is some(index)
+        :free(p) => write.first_values.get(p) is some(index)
           and identical(values[index], values[k])
           and @bounds_at(start + k).contains(values[k])
       }
     }
 
-    match @packing.slots[start + i] {
-      :frozen(held) => if not is_same(held, value) { fail :frozen(@layout.entry(start + i, held)) }
-      :free(position) => {
-        bounds = @packing.bounds_at(start + i)
-        if not bounds.contains(value) {
-          fail :out_of_bounds(@layout.entry(start + i, value), bounds)
-        }
-
-        first = first_writes.get_or_insert(position, i)
-        if not is_same(values[first], value) {
-          fail :tied(@layout.entry(start + first, values[first]), @layout.entry(start + i, value))
-        }
-      }
-    }
+    write.check(i, @packing.access_at(start + i))
   }
 }
 
