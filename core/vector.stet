@@ -1,6 +1,6 @@
 // Holds the values of a declaration's entries, and packs and unpacks the free ones.
 
-part carry, ends, proofs/carries
+part carry, losses, ends, specs/carrying, proofs/carries
 
 import ./bounds { Bounds, unbounded }
 import ./declaration { Declaration }
