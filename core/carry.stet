@@ -2,35 +2,27 @@
 
 part of vector
 
-// Where a carry sends each of the earlier entries.
-type Plan {
-  targets: [Size?],
-  // Like `targets`, but has none for each entry that a renamed one replaced.
-  taken: [Size?],
-  renames: [Rename],
-  // The number of the rename that covers each entry. It's empty in a carry without renames.
-  renamed_by: [Size?],
-}
-
-fn Plan.by_name(targets: [Size?]) -> Plan {
-  Plan { targets, taken: targets, renames: [], renamed_by: [] }
-}
+// An earlier vector, and a route for each of its entries.
+type Carry { earlier: read Vector, renames: [Rename], routes: List<Route> }
+  claim @routes.size == @earlier.layout.size and has_replacements(@routes)
 
 // Gives each entry the value that its name had in the earlier vector. Entries that are new keep the
 // values they have, unless they're tied to one that isn't. It's refused if any value would be lost.
 pub fn Vector.carry_from(edit self, earlier: Vector) fails Problem {
   claim if fails { identical(self, old self) }
   claim @is_declared_like(old self)
-  claim if succeeds and earlier.layout.offsets_in(@layout) returns targets {
-    every i, target in targets { target is some(j) and identical(@value(j), earlier.value(i)) }
+  claim if succeeds and earlier.layout.routes_by_name(@layout) returns routes {
+    every i, route in routes {
+      route.target() is some(j) and identical(@value(j), earlier.value(i))
+    }
   }
 
-  claim if earlier.layout.offsets_in(@layout) returns targets {
-    if (old self).can_keep_all(earlier, targets) { succeeds }
+  claim if earlier.layout.routes_by_name(@layout) returns routes {
+    if (old self).can_keep_all(earlier, routes) { succeeds }
   }
 
-  claim if succeeds and earlier.layout.offsets_in(@layout) returns targets {
-    @is_carried(old self, earlier, targets)
+  claim if succeeds and earlier.layout.routes_by_name(@layout) returns routes {
+    @is_carried(old self, earlier, routes)
   }
 
   // Going by names alone, nothing is lost, and a refusal is about one of the earlier entries.
@@ -42,8 +34,7 @@ pub fn Vector.carry_from(edit self, earlier: Vector) fails Problem {
       and @layout.bears_out(loss, [])
   }
 
-  targets = earlier.layout.offsets_in(@layout)
-  @take_all_values(earlier, Plan.by_name(targets))
+  @take_all_values(Carry { earlier, renames: [], routes: earlier.layout.routes_by_name(@layout) })
 }
 
 // Like carry_from, but it carries what it can, and returns what was lost. A frozen entry keeps its
@@ -51,11 +42,11 @@ pub fn Vector.carry_from(edit self, earlier: Vector) fails Problem {
 // A value outside its bounds is moved to the nearest end, or if it's NaN, isn't carried.
 pub fn Vector.carry_from_lossy(edit self, earlier: Vector) -> List<Loss> {
   claim @is_declared_like(old self)
-  claim if earlier.layout.offsets_in(@layout) returns targets {
-    @is_carried(old self, earlier, targets)
+  claim if earlier.layout.routes_by_name(@layout) returns routes {
+    @is_carried(old self, earlier, routes)
       and result.size
-        == range_list(0, targets.size).count(i => not @keeps(targets[i], earlier.value(i)))
-      and @reports(result, earlier, targets, targets)
+        == range_list(0, routes.size).count(i => not @keeps(routes[i].target(), earlier.value(i)))
+      and @reports(result, earlier, routes)
   }
 
   // Going by names alone, each value is kept or reported, and no loss is made up.
@@ -72,9 +63,7 @@ pub fn Vector.carry_from_lossy(edit self, earlier: Vector) -> List<Loss> {
       and @layout.bears_out(loss, [])
   }
 
-  targets = earlier.layout.offsets_in(@layout)
-  @take_values(earlier, targets)
-  @losses(earlier, Plan.by_name(targets))
+  @take_what_fits(Carry { earlier, renames: [], routes: earlier.layout.routes_by_name(@layout) })
 }
 
 // Like carry_from, but a value that a rename covers goes to its new name, and not to its old one.
@@ -83,13 +72,11 @@ pub fn Vector.carry_with_renames(edit self, earlier: Vector, renames: [Rename]) 
   claim if fails { identical(self, old self) }
   claim @is_declared_like(old self)
   claim if earlier.layout.routes_to(@layout, renames) returns routes {
-    if (old self).can_keep_all(earlier, routes.targets) { succeeds }
+    if (old self).can_keep_all(earlier, routes) { succeeds }
   }
 
-  claim if succeeds
-      and earlier.layout.routes_to(@layout, renames) returns routes
-      and routes.without_replaced() returns taken {
-    @is_carried(old self, earlier, taken)
+  claim if succeeds and earlier.layout.routes_to(@layout, renames) returns routes {
+    @is_carried(old self, earlier, routes)
   }
 
   // Going by names alone, nothing is lost, and a refusal is about a rename or an earlier entry.
@@ -105,14 +92,7 @@ pub fn Vector.carry_with_renames(edit self, earlier: Vector, renames: [Rename]) 
       and @layout.bears_out(loss, renames)
   }
 
-  routes = earlier.layout.routes_to(@layout, renames)
-  taken = routes.without_replaced()
-  @take_all_values(earlier, Plan {
-    targets: routes.targets,
-    taken,
-    renames,
-    renamed_by: routes.renamed_by,
-  })
+  @take_all_values(Carry { earlier, renames, routes: earlier.layout.routes_to(@layout, renames) })
 }
 
 // Like carry_from_lossy, with the renames of carry_with_renames. A loss goes by its earlier name.
@@ -127,13 +107,11 @@ pub fn Vector.carry_with_renames_lossy(edit self, earlier: Vector, renames: [Ren
   }
 
   claim if succeeds and earlier.layout.routes_to(@layout, renames) returns routes {
-    if (old self).can_keep_all(earlier, routes.targets) { result.is_empty() }
+    if (old self).can_keep_all(earlier, routes) { result.is_empty() }
   }
 
-  claim if succeeds
-      and earlier.layout.routes_to(@layout, renames) returns routes
-      and routes.without_replaced() returns taken {
-    @is_carried(old self, earlier, taken) and @reports(result, earlier, routes.targets, taken)
+  claim if succeeds and earlier.layout.routes_to(@layout, renames) returns routes {
+    @is_carried(old self, earlier, routes) and @reports(result, earlier, routes)
   }
 
   // Going by names alone, each value is kept under its new name or reported under its earlier one,
@@ -155,47 +133,36 @@ pub fn Vector.carry_with_renames_lossy(edit self, earlier: Vector, renames: [Ren
     }
   }
 
-  routes = earlier.layout.routes_to(@layout, renames)
-  taken = routes.without_replaced()
-  spec before = self
-  @take_values(earlier, taken)
-  proof @keeps_all_it_can(before, earlier, routes.targets, taken)
-  @losses(earlier, Plan { targets: routes.targets, taken, renames, renamed_by: routes.renamed_by })
+  @take_what_fits(Carry { earlier, renames, routes: earlier.layout.routes_to(@layout, renames) })
 }
 
-// Like take_values, but if any value would be lost, it puts back what it changed, and fails.
-fn Vector.take_all_values(edit self, earlier: Vector, plan: Plan) fails Problem {
-  require plan.targets.size == earlier.layout.size, plan.taken.size == plan.targets.size
-
+// Moves the values, but if any would be lost, it puts back what it changed, and fails.
+fn Vector.take_all_values(edit self, carry: Carry) fails Problem {
   claim @is_declared_like(old self)
   claim if succeeds {
-    @is_carried(old self, earlier, plan.taken)
-      and every i, target in plan.targets { @keeps(target, earlier.value(i)) }
+    @is_carried(old self, carry.earlier, carry.routes)
+      and every i, route in carry.routes { @keeps(route.target(), carry.earlier.value(i)) }
   } else {
     identical(self, old self)
       and fails :would_lose(loss)
-      and earlier.has_entry(loss.entry.name, loss.entry.value)
-      and if plan.follows_names(earlier.layout, @layout) { @layout.bears_out(loss, plan.renames) }
+      and carry.earlier.has_entry(loss.entry.name, loss.entry.value)
+      and if carry.follows_names(@layout) { @layout.bears_out(loss, carry.renames) }
   }
 
-  claim if (old self).can_keep_all(earlier, plan.targets) and stands_for(plan.taken, plan.targets) {
-    succeeds
-  }
+  claim if (old self).can_keep_all(carry.earlier, carry.routes) { succeeds }
 
-  had = @values_at(plan.taken)
-  @take_values(earlier, plan.taken)
-  proof if stands_for(plan.taken, plan.targets) {
-    @keeps_all_it_can(old self, earlier, plan.targets, plan.taken)
-  }
-
-  if @first_loss(earlier, plan) is some(loss) {
-    for offset, target in plan.taken {
+  had = @values_at(carry.routes)
+  @take_values(carry)
+  proof @keeps_all_it_can(old self, carry)
+  if @first_loss(carry) is some(loss) {
+    for offset, route in carry.routes {
       invariant every position in 0..@free.size {
-        identical(@free[position], (old @free)[position])
-          or any i in offset..plan.taken.size { (old self).leads_to(plan.taken[i], position) }
+        identical(@free[position], (old @free)[position]) or any i in offset..carry.routes.size {
+          (old self).leads_to(carry.routes[i].written_to(), position)
+        }
       }
 
-      if target is some(own) and @position_at(own) is some(position) {
+      if route.written_to() is some(own) and @position_at(own) is some(position) {
         @free[position] = had[offset]
       }
     }
@@ -204,33 +171,48 @@ fn Vector.take_all_values(edit self, earlier: Vector, plan: Plan) fails Problem 
   }
 }
 
-// Saves just the values that a carry may overwrite, since this vector may be far larger than the
-// earlier one. The 0 for a missing target is never read.
-fn Vector.values_at(self, targets: [Size?]) -> List<F64> {
-  targets.map(target => if target is some(offset) { @value(offset) } else { 0.0 })
+// Moves the values, and returns a loss for each that isn't kept.
+fn Vector.take_what_fits(edit self, carry: Carry) -> List<Loss> {
+  claim @is_declared_like(old self) and @is_carried(old self, carry.earlier, carry.routes)
+  claim @reports(result, carry.earlier, carry.routes)
+  claim if (old self).can_keep_all(carry.earlier, carry.routes) { result.is_empty() }
+  claim if carry.follows_names(@layout) {
+    every loss in result { @layout.bears_out(loss, carry.renames) }
+  }
+
+  @take_values(carry)
+  proof @keeps_all_it_can(old self, carry)
+  @losses(carry)
 }
 
-// `targets` has this vector's offset for each of the earlier one's.
-fn Vector.take_values(edit self, earlier: Vector, targets: [Size?]) {
-  require targets.size == earlier.layout.size
+// Saves just the values that a carry may overwrite, since this vector may be far larger than the
+// earlier one. The 0 for a value that isn't written is never read.
+fn Vector.values_at(self, routes: [Route]) -> List<F64> {
+  routes.map(route => if route.written_to() is some(offset) { @value(offset) } else { 0.0 })
+}
 
-  claim @is_declared_like(old self) and @is_carried(old self, earlier, targets)
+fn Vector.take_values(edit self, carry: Carry) {
+  claim @is_declared_like(old self) and @is_carried(old self, carry.earlier, carry.routes)
 
   // A NaN that can't be carried has to undo what the later values for its position wrote.
-  had: List<F64> = if @packing.has_bounds() { @values_at(targets) } else { [] }
+  had: List<F64> = if @packing.has_bounds() { @values_at(carry.routes) } else { [] }
 
   // Going backward leaves tied entries with the first of their values.
-  for offset, target in reverse targets {
+  for offset, route in reverse carry.routes {
     invariant every position in 0..@free.size {
-      if targets[offset..].find_where(each => (old self).leads_to(each, position)) is some(first) {
-        identical(@free[position], (old self).carried(position, earlier.value(offset + first)))
+      if carry.routes[offset..].find_where(each => (old self).leads_to(each.written_to(), position))
+          is some(first) {
+        identical(
+          @free[position],
+          (old self).carried(position, carry.earlier.value(offset + first)),
+        )
       } else {
         identical(@free[position], (old @free)[position])
       }
     }
 
-    if target is some(own) and @position_at(own) is some(position) {
-      value = earlier.value(offset)
+    if route.written_to() is some(own) and @position_at(own) is some(position) {
+      value = carry.earlier.value(offset)
       bounds = @packing.bounds_at(own)
       @free[position] = if value.is_nan() and not bounds.contains(value) {
         had[offset]

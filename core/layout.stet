@@ -1,7 +1,7 @@
 // Assigns offsets to a declaration's parts, and compares their shapes.
 
 part names, routes, renames
-part specs/accepting, specs/spelling, specs/reading, specs/renaming
+part specs/accepting, specs/spelling, specs/reading, specs/renaming, specs/routing
 part proofs/names, proofs/parts, proofs/routes, proofs/sizes, proofs/tails
 
 import ./offset_set { OffsetSet }

@@ -3,68 +3,57 @@
 
 part of vector
 
-fn Vector.losses(self, earlier: Vector, plan: Plan) -> List<Loss> {
-  require plan.targets.size == earlier.layout.size, plan.taken.size == plan.targets.size
-
-  claim result.size
-    == range_list(0, plan.targets.size).count(i => not @keeps(plan.targets[i], earlier.value(i)))
-  claim @reports(result, earlier, plan.targets, plan.taken)
-  claim if plan.follows_names(earlier.layout, @layout) {
-    every loss in result { @layout.bears_out(loss, plan.renames) }
+fn Vector.losses(self, carry: Carry) -> List<Loss> {
+  claim result.size == range_list(0, carry.routes.size)
+    .count(i => not @keeps(carry.routes[i].target(), carry.earlier.value(i)))
+  claim @reports(result, carry.earlier, carry.routes)
+  claim if carry.follows_names(@layout) {
+    every loss in result { @layout.bears_out(loss, carry.renames) }
   }
 
   var losses = List<Loss>()
-  for offset in 0..plan.targets.size {
-    invariant @reports(losses, earlier, plan.targets[..offset], plan.taken)
+  for offset in 0..carry.routes.size {
+    invariant @reports(losses, carry.earlier, carry.routes[..offset])
 
-    if @loss_at(offset, earlier, plan) is some(loss) { losses.push(loss) }
+    if @loss_at(offset, carry) is some(loss) { losses.push(loss) }
   }
 
   losses
 }
 
-fn Vector.first_loss(self, earlier: Vector, plan: Plan) -> Loss? {
-  require plan.targets.size == earlier.layout.size, plan.taken.size == plan.targets.size
-
-  for offset in 0..plan.targets.size {
-    if @loss_at(offset, earlier, plan) is some(loss) { return loss }
+fn Vector.first_loss(self, carry: Carry) -> Loss? {
+  for offset in 0..carry.routes.size {
+    if @loss_at(offset, carry) is some(loss) { return loss }
   }
 
   none
 }
 
 // Returns the loss of the earlier entry at an offset, or none if its value was kept.
-fn Vector.loss_at(self, offset: Size, earlier: Vector, plan: Plan) -> Loss? {
-  require offset < plan.targets.size
-  require plan.targets.size == earlier.layout.size, plan.taken.size == plan.targets.size
+fn Vector.loss_at(self, offset: Size, carry: Carry) -> Loss? {
+  require offset < carry.routes.size
 
-  claim (result is none) == @keeps(plan.targets[offset], earlier.value(offset))
+  claim (result is none) == @keeps(carry.routes[offset].target(), carry.earlier.value(offset))
   claim if result is some(loss) {
-    earlier.layout.describes(loss.entry, offset, earlier.value(offset))
-      and @is_cause(
-        loss.cause,
-        plan.targets[offset],
-        earlier.value(offset),
-        plan.taken[offset] is none,
-      )
-      and if plan.follows_names(earlier.layout, @layout) { @layout.bears_out(loss, plan.renames) }
+    carry.earlier.layout.describes(loss.entry, offset, carry.earlier.value(offset))
+      and @is_cause(loss.cause, carry.routes[offset], carry.earlier.value(offset))
+      and if carry.follows_names(@layout) { @layout.bears_out(loss, carry.renames) }
   }
 
-  value = earlier.value(offset)
-  cause = try @cause_of_loss(plan.targets[offset], value, is_replaced: plan.taken[offset] is none)
-  entry = earlier.layout.entry(offset, value)
-  if cause is not :removed { return Loss { entry, cause } }
-  number = plan.renamed_by.get(offset) else none
-  Loss { entry, cause, removal: @layout.removal_of(entry.name, plan.renames, number) }
+  route = carry.routes[offset]
+  value = carry.earlier.value(offset)
+  cause = try @cause_of_loss(route, value)
+  entry = carry.earlier.layout.entry(offset, value)
+  Loss { entry, cause, removal: @layout.removal_of(entry.name, route, carry.renames) }
 }
 
-fn Vector.cause_of_loss(self, target: Size?, value: F64, is_replaced: Bool) -> Cause? {
-  claim (result is none) == @keeps(target, value)
-  claim if result is some(cause) { @is_cause(cause, target, value, is_replaced) }
+fn Vector.cause_of_loss(self, route: Route, value: F64) -> Cause? {
+  claim (result is none) == @keeps(route.target(), value)
+  claim if result is some(cause) { @is_cause(cause, route, value) }
 
-  offset = target else return :removed
+  offset = route.target() else return :removed
   if is_same(@value(offset), value) { return none }
   if @position_at(offset) is none { return :frozen }
   if not @packing.bounds_at(offset).contains(value) { return :out_of_bounds }
-  if is_replaced { :replaced } else { :tied }
+  if route is :replaced(_) { :replaced } else { :tied }
 }

@@ -6,15 +6,20 @@ part of layout
 // The name of an entry or a part in an earlier layout, and its name in a later one.
 pub data Rename { from: Text, to: Text }
 
-// Says why this layout has no place for an earlier entry, unless it's just that its name is gone.
-// `number` is that of the rename that covers it.
-internal fn Layout.removal_of(self, name: Str, renames: [Rename], number: Size?) -> Removal? {
-  claim if number == renames.find_where(rename => rename.covers(name)) {
+// Says why this layout has no place for an earlier entry, unless it has one, or it's just that the
+// name is no longer declared.
+internal fn Layout.removal_of(self, name: Str, route: Route, renames: [Rename]) -> Removal? {
+  claim if route.target() is not none {
+    result is none
+  } else if @is_route(route, name, renames) {
     @is_removal(result, name, renames)
   }
 
-  if number is some(own) { return :no_counterpart(renames[own].new_name_of(name)) }
-  if @select(name) is none { none } else { :not_one_entry }
+  match route {
+    :no_counterpart(number) => :no_counterpart(renames[number].new_name_of(name))
+    :gone => if @select(name) is none { none } else { :not_one_entry }
+    :by_name(_) | :renamed(_) | :replaced(_) => none
+  }
 }
 
 // The entry has to be one that the rename covers, and `to` has to be well formed.

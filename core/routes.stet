@@ -2,56 +2,100 @@
 
 part of layout
 
-// For each entry of an earlier layout, its offset in a later one, and the number of the rename that
-// covers it.
-internal data Routes { targets: List<Size?>, renamed_by: List<Size?> }
-  where targets.size == renamed_by.size
+// Where a carry sends one earlier entry. A target is the offset of the entry that has its name in
+// the later layout, or its new name if a rename covers it.
+internal type Route =
+  | by_name(target: Size)
+  | renamed(target: Size)
+  // Another entry is renamed to the same target, and that one's value is written there instead.
+  | replaced(target: Size)
+  // No rename covers the entry, and no entry has its name.
+  | gone
+  // The rename with this number covers the entry, and no entry has the name that it gives it.
+  | no_counterpart(rename: Size)
 
-fn Routes.is_renamed(self, offset: Int) -> Bool { @renamed_by[offset] is not none }
-
-// For each entry, returns the offset that its name has in another layout, if that has such an
-// entry.
-internal fn Layout.offsets_in(self, other: Layout) -> List<Size?> {
-  claim result.size == @size
-  claim every offset, found in result { other.matches(found, @spelled(offset)) }
-
-  List.filled_by(@size, offset => @offset_in(other, offset))
+internal fn Route.target(self) -> Size? {
+  match self {
+    :by_name(target) | :renamed(target) | :replaced(target) => target
+    :gone | :no_counterpart(_) => none
+  }
 }
 
-// Like offsets_in, for one entry. Matching its indexes is quicker than spelling and reading them.
-fn Layout.offset_in(self, other: Layout, offset: Size) -> Size? {
+// The entry that the earlier value is written to. A replaced one has a target, but isn't written.
+internal fn Route.written_to(self) -> Size? {
+  if self is :by_name(target) | :renamed(target) { target } else { none }
+}
+
+// Returns each entry's route in a carry without renames.
+internal fn Layout.routes_by_name(self, other: Layout) -> List<Route> {
+  claim @has_routes(result, other, [])
+  claim every route in result { route is :by_name(_) | :gone }
+
+  List.filled_by(@size, offset => @route_by_name(other, offset))
+}
+
+// Matching the entry's indexes is quicker than spelling its name and reading that.
+fn Layout.route_by_name(self, other: Layout, offset: Size) -> Route {
   require offset < @size
 
-  claim other.matches(result, @spelled(offset))
+  claim other.matches(result.target(), @spelled(offset)) and result is :by_name(_) | :gone
 
   number = @find_member(offset)
   member = @members[number]
   proof @namesake_is_counterpart(other, number, offset)
-  namesake = other.members[try other.member_numbers.get(member.name)]
-  member.whole().counterpart(offset, namesake.whole())
+  namesake = other.members[other.member_numbers.get(member.name) else return :gone]
+  :by_name(member.whole().counterpart(offset, namesake.whole()) else return :gone)
 }
 
-// Like offsets_in, but an entry that a rename covers is looked for under its new name.
-internal fn Layout.routes_to(self, other: Layout, renames: [Rename]) -> Routes fails Problem {
+// Like routes_by_name, but an entry that a rename covers is looked for under its new name.
+internal fn Layout.routes_to(self, other: Layout, renames: [Rename]) -> List<Route> fails Problem {
   claim succeeds == @can_rename(other, renames)
   claim if fails problem { @faults_renames(problem, other, renames) }
   claim if succeeds {
-    result.targets.size == @size and every offset in 0..@size {
-      other.matches(result.targets[offset], new_name(@spelled(offset), renames))
-        and result.renamed_by[offset]
-          == renames.find_where(rename => rename.covers(@spelled(offset)))
+    @has_routes(result, other, renames) and has_replacements(result)
+  }
+
+  claim if succeeds {
+    every offset, route in result {
+      (route is :replaced(_)) == @is_replaced(offset, result, renames)
     }
   }
 
-  var targets = List<Size?>.filled(@size, none), renamed_by = List<Size?>.filled(@size, none)
+  var routes = @renamed_routes(other, renames)
+  for offset in 0..@size {
+    if routes[offset] is :gone { routes[offset] = @route_by_name(other, offset) }
+  }
+
+  mark_replaced(edit routes)
+  routes
+}
+
+// Returns the routes of the entries that the renames cover, and `gone` for the others.
+fn Layout.renamed_routes(self, other: Layout, renames: [Rename]) -> List<Route> fails Problem {
+  claim succeeds == @can_rename(other, renames)
+  claim if fails problem { @faults_renames(problem, other, renames) }
+  claim if succeeds {
+    result.size == @size and every offset, route in result {
+      if is_renamed(@spelled(offset), renames) {
+        route is :renamed(_) | :no_counterpart(_)
+          and other.is_route(route, @spelled(offset), renames)
+      } else {
+        route is :gone
+      }
+    }
+  }
+
+  var routes = List<Route>.filled(@size, :gone)
   for number, rename in renames {
     invariant @can_rename(other, renames[..number])
     invariant every i in 0..@size {
-      renamed_by[i] == renames[..number].find_where(each => each.covers(@spelled(i)))
+      (routes[i] is :gone) == not is_renamed(@spelled(i), renames[..number])
     }
 
     invariant every i in 0..@size {
-      if renamed_by[i] is not none { other.matches(targets[i], new_name(@spelled(i), renames)) }
+      routes[i] is :gone
+        or (routes[i] is :renamed(_) | :no_counterpart(_)
+          and other.is_route(routes[i], @spelled(i), renames))
     }
 
     earlier = @select(rename.from) else fail :unknown_earlier_name(rename.from)
@@ -63,69 +107,77 @@ internal fn Layout.routes_to(self, other: Layout, renames: [Rename]) -> Routes f
     }
 
     proof @part_is_well_formed(rename.from)
-    spec before = renamed_by
+    spec before = routes
     for offset in earlier.start..earlier.start + earlier.size {
       invariant every i in 0..@size {
         if earlier.start <= i < offset {
-          renamed_by[i] == number and before[i] is none
+          routes[i] is not :gone and before[i] is :gone
         } else {
-          renamed_by[i] == before[i]
+          routes[i] == before[i]
         }
       }
 
-      if renamed_by[offset] is not none { fail :renamed_twice(@entry_name(offset)) }
+      if routes[offset] is not :gone { fail :renamed_twice(@entry_name(offset)) }
       proof @counterpart_has_new_name(other, rename, offset)
-      renamed_by[offset] = number
-      targets[offset] = earlier.counterpart(offset, later)
+      routes[offset] = if earlier.counterpart(offset, later) is some(target) {
+        :renamed(target)
+      } else {
+        :no_counterpart(number)
+      }
     }
   }
 
-  for offset in 0..@size {
-    if renamed_by[offset] is none { targets[offset] = @offset_in(other, offset) }
-  }
-
-  Routes { targets, renamed_by }
+  routes
 }
 
-// Renames can send several entries to one target. This returns the targets with none for each entry
-// that's replaced there by another, which is the first of them that's renamed.
-internal fn Routes.without_replaced(self) -> List<Size?> {
-  claim result.size == @targets.size and every offset, target in @targets {
-    result[offset] == if @is_replaced(offset) { none } else { target }
+// Renames can send several entries to one target. The first of them that's renamed replaces the
+// others.
+fn mark_replaced(edit routes: List<Route>) {
+  proved require every route in routes { route is not :replaced(_) }
+
+  spec before = old routes
+
+  claim routes.size == before.size and every offset, route in before {
+    if route.target() is some(target) and is_outranked(before, offset) {
+      routes[offset] == :replaced(target)
+    } else {
+      routes[offset] == route
+    }
   }
 
-  // No target is left without an entry.
-  claim every target in @targets {
-    if target is not none { result.has(target) }
-  }
+  claim has_replacements(routes)
 
   // The renamed entries claim their targets first, and then the others get what's left.
-  var taken = copy @targets, claimed = OffsetSet.new()
-  for offset, target in @targets {
+  var claimed = OffsetSet.new()
+  for offset in 0..routes.size {
     invariant every own: Size {
-      claimed.has(own) == any i in 0..offset { @is_renamed(i) and @targets[i] == own }
+      claimed.has(own) == any i in 0..offset { before[i] == :renamed(own) }
     }
 
-    invariant every i in 0..taken.size {
-      taken[i] == if i < offset and @is_renamed(i) and @is_replaced(i) { none } else { @targets[i] }
+    invariant every i in 0..routes.size {
+      if i < offset and before[i] is :renamed(own) and is_outranked(before, i) {
+        routes[i] == :replaced(own)
+      } else {
+        routes[i] == before[i]
+      }
     }
 
     invariant every own: Size {
       if claimed.has(own) {
-        any i in 0..offset { @is_renamed(i) and taken[i] == own }
+        any i in 0..offset { routes[i] == :renamed(own) }
       }
     }
 
-    if @is_renamed(offset) and target is some(own) {
-      if claimed.has(own) { taken[offset] = none } else { claimed.add(own) }
+    if routes[offset] is :renamed(target) {
+      if claimed.has(target) { routes[offset] = :replaced(target) } else { claimed.add(target) }
     }
   }
 
-  for offset, target in @targets {
-    if not @is_renamed(offset) and target is some(own) and claimed.has(own) { taken[offset] = none }
+  for offset in 0..routes.size {
+    if routes[offset] is :by_name(target) and claimed.has(target) {
+      routes[offset] = :replaced(target)
+    }
   }
-
-  taken
 }
 
 // For one of this part's entries, returns the offset of the entry that has the same indexes and

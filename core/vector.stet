@@ -5,7 +5,7 @@ part carry, losses, ends, specs/carrying, proofs/carries
 import ./bounds { Bounds, unbounded }
 import ./declaration { Declaration }
 import ./floats { is_same }
-import ./layout { Layout, Rename, new_name }
+import ./layout { Layout, Rename, Route, has_replacements, new_name }
 import ./packing { Packing }
 import ./problem { Cause, Loss, Problem, check_size }
 import ./writes { Write }

@@ -15,15 +15,17 @@ pub proof fn Layout.routes_ignore_order(
   claim if is_permutation(renames, reordered)
       and @routes_to(other, renames) returns a
       and @routes_to(other, reordered) returns b {
-    a.targets == b.targets and every i in 0..@size { a.is_renamed(i) == b.is_renamed(i) }
+    every i in 0..@size {
+      a[i].target() == b[i].target() and a[i].written_to() == b[i].written_to()
+    }
   }
 
   @new_names_ignore_order(other, renames, reordered)
   if is_permutation(renames, reordered)
       and @routes_to(other, renames) returns a
       and @routes_to(other, reordered) returns b {
-    prove every i in 0..@size { a.targets[i] == b.targets[i] } by {
-      other.match_is_unique(a.targets[i], b.targets[i], new_name(@spelled(i), renames))
+    prove every i in 0..@size { a[i].target() == b[i].target() } by {
+      other.match_is_unique(a[i].target(), b[i].target(), new_name(@spelled(i), renames))
     }
   }
 }
@@ -38,8 +40,7 @@ proof fn Layout.new_names_ignore_order(
     @can_rename(other, reordered) and every offset in 0..@size {
       name = @spelled(offset)
       new_name(name, renames) == new_name(name, reordered)
-        and (any rename in renames { rename.covers(name) })
-          == (any rename in reordered { rename.covers(name) })
+        and is_renamed(name, renames) == is_renamed(name, reordered)
     }
   }
 }
@@ -50,29 +51,27 @@ pub proof fn Layout.routes_follow_twin(self, other: Layout, renames: [Rename], t
   claim if twin.size == @size
       and (every i in 0..@size { twin.spelled(i) == new_name(@spelled(i), renames) })
       and @routes_to(other, renames) returns routes
-      and routes.without_replaced() returns taken
-      and twin.offsets_in(other) returns targets {
-    taken == targets
+      and twin.routes_by_name(other) returns twin_routes {
+    every i in 0..@size { routes[i].written_to() == twin_routes[i].written_to() }
   }
 
   if twin.size == @size
       and (every i in 0..@size { twin.spelled(i) == new_name(@spelled(i), renames) })
       and @routes_to(other, renames) returns routes
-      and routes.without_replaced() returns taken
-      and twin.offsets_in(other) returns targets {
+      and twin.routes_by_name(other) returns twin_routes {
     prove every i in 0..@size { twin.entry_named(twin.spelled(i)) == i } by {
       twin.name_leads_back(i)
     }
 
-    prove every i in 0..@size { routes.targets[i] == targets[i] } by {
-      other.match_is_unique(routes.targets[i], targets[i], twin.spelled(i))
+    prove every i in 0..@size { routes[i].target() == twin_routes[i].target() } by {
+      other.match_is_unique(routes[i].target(), twin_routes[i].target(), twin.spelled(i))
     }
 
     prove every i in 0..@size {
-      if routes.targets[i] is some(own) { twin.entry_named(other.spelled(own)) == i }
+      if routes[i].target() is some(own) { twin.entry_named(other.spelled(own)) == i }
     }
 
-    prove every i in 0..@size { taken[i] == targets[i] }
+    prove every i in 0..@size { routes[i] is not :replaced(_) }
   }
 }
 

@@ -8,31 +8,26 @@ spec fn Vector.has_entry(self, name: [u8], value: F64) -> Bool {
 }
 
 // There's a loss for each earlier entry that isn't kept, in their order.
-spec fn Vector.reports(
-  self,
-  losses: [Loss],
-  earlier: Vector,
-  targets: [Size?],
-  taken: [Size?],
-) -> Bool {
-  lost = range_list(0, targets.size).filter(i => not @keeps(targets[i], earlier.value(i)))
-  targets.size <= taken.size and losses.size == lost.size and every k, i in lost {
+spec fn Vector.reports(self, losses: [Loss], earlier: Vector, routes: [Route]) -> Bool {
+  lost = range_list(0, routes.size).filter(i => not @keeps(routes[i].target(), earlier.value(i)))
+  losses.size == lost.size and every k, i in lost {
     losses[k].entry.name == earlier.layout.spelled(i)
       and identical(losses[k].entry.value, earlier.value(i))
-      and @is_cause(losses[k].cause, targets[i], earlier.value(i), taken[i] is none)
+      and @is_cause(losses[k].cause, routes[i], earlier.value(i))
   }
 }
 
-spec fn Vector.is_cause(self, cause: Cause, target: Size?, value: F64, is_replaced: Bool) -> Bool {
+spec fn Vector.is_cause(self, cause: Cause, route: Route, value: F64) -> Bool {
   opaque
 
+  target = route.target()
   match cause {
     :removed => target is none
     :frozen => target is some(offset) and @position_at(offset) is none
     :tied | :replaced => target is some(offset)
       and @position_at(offset) is not none
       and @bounds_at(offset).contains(value)
-      and (cause is :replaced) == is_replaced
+      and (cause is :replaced) == (route is :replaced(_))
     :out_of_bounds => target is some(offset)
       and @position_at(offset) is not none
       and not @bounds_at(offset).contains(value)
@@ -49,11 +44,12 @@ spec fn Vector.leads_to(self, target: Size?, position: Int) -> Bool {
 
 // Every earlier entry is still declared, and none is out of bounds, or frozen at or tied to another
 // value.
-spec fn Vector.can_keep_all(self, earlier: Vector, targets: [Size?]) -> Bool {
-  every i, target in targets {
+spec fn Vector.can_keep_all(self, earlier: Vector, routes: [Route]) -> Bool {
+  every i, route in routes {
+    target = route.target()
     if target is some(offset) and @position_at(offset) is some(position) {
       @bounds_at(offset).contains(earlier.value(i)) and every k in 0..i {
-        if @leads_to(targets[k], position) { identical(earlier.value(k), earlier.value(i)) }
+        if @leads_to(routes[k].target(), position) { identical(earlier.value(k), earlier.value(i)) }
       }
     } else {
       @keeps(target, earlier.value(i))
@@ -61,28 +57,15 @@ spec fn Vector.can_keep_all(self, earlier: Vector, targets: [Size?]) -> Bool {
   }
 }
 
-spec fn Plan.follows_names(self, earlier: Layout, later: Layout) -> Bool {
-  every i, target in @targets {
-    name = earlier.spelled(i)
-    later.matches(target, new_name(name, @renames))
-      and (@renamed_by.get(i) else none) == @renames.find_where(rename => rename.covers(name))
-  }
+spec fn Carry.follows_names(self, later: Layout) -> Bool {
+  @earlier.layout.has_routes(@routes, later, @renames)
 }
 
-// `taken` leaves out some of the targets, but only where it has the same one for another entry.
-spec fn stands_for(taken: [Size?], targets: [Size?]) -> Bool {
-  taken.size == targets.size
-    and (every i, target in taken { target is none or target == targets[i] })
-    and every target in targets {
-      if target is not none { taken.has(target) }
-    }
-}
-
-// Each free position has what it takes from the first earlier entry that leads to it, or is
-// unchanged if none does.
-spec fn Vector.is_carried(self, before: Vector, earlier: Vector, targets: [Size?]) -> Bool {
+// Each free position has what it takes from the first earlier value that's written to it, or is
+// unchanged if none is.
+spec fn Vector.is_carried(self, before: Vector, earlier: Vector, routes: [Route]) -> Bool {
   every position in 0..@free.size {
-    if targets.find_where(target => before.leads_to(target, position)) is some(first) {
+    if routes.find_where(route => before.leads_to(route.written_to(), position)) is some(first) {
       identical(@free[position], before.carried(position, earlier.value(first)))
     } else {
       identical(@free[position], before.free[position])

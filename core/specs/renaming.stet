@@ -47,6 +47,10 @@ spec fn with_tail(part_name: [u8], tail: Tail) -> [u8] {
 
 pub spec fn Rename.covers(self, name: [u8]) -> Bool { is_under(name, @from) }
 
+spec fn is_renamed(name: [u8], renames: [Rename]) -> Bool {
+  any rename in renames { rename.covers(name) }
+}
+
 // The name with `to` in place of the `from` that it starts with.
 pub spec fn Rename.applied_to(self, name: [u8]) -> [u8] {
   tail = tail_after(name, @from) else return name
@@ -103,21 +107,12 @@ pub spec fn Layout.bears_out(self, loss: Loss, renames: [Rename]) -> Bool {
 
 // This is what's to be said of an earlier entry that has no place in this layout.
 spec fn Layout.is_removal(self, removal: Removal?, name: [u8], renames: [Rename]) -> Bool {
-  if any rename in renames { rename.covers(name) } {
+  if is_renamed(name, renames) {
     removal is some(:no_counterpart(missing)) and missing == new_name(name, renames)
   } else if @part_named(name) is not none {
     removal is some(:not_one_entry)
   } else {
     removal is none
-  }
-}
-
-// Another entry has the same target, and is renamed. It comes first, or this one isn't renamed.
-pub spec fn Routes.is_replaced(self, offset: Int) -> Bool {
-  any other in 0..@targets.size {
-    @targets[other] == @targets[offset]
-      and @is_renamed(other)
-      and (other < offset or not @is_renamed(offset))
   }
 }
 
