@@ -1,4 +1,5 @@
-// Carries values from a vector to one whose declaration has changed.
+// Carries values from a vector to one whose declaration has changed. routes.stet finds where they
+// go, this file moves them, and losses.stet explains those that aren't kept.
 
 part of vector
 
@@ -151,8 +152,8 @@ fn Vector.take_all_values(edit self, carry: Carry) fails Problem {
 
   claim if (old self).can_keep_all(carry.earlier, carry.routes) { succeeds }
 
-  had = @values_at(carry.routes)
-  @take_values(carry)
+  saved = @values_at(carry.routes)
+  @take_values(carry, saved)
   proof @keeps_all_it_can(old self, carry)
   if @first_loss(carry) is some(loss) {
     for offset, route in carry.routes {
@@ -163,7 +164,7 @@ fn Vector.take_all_values(edit self, carry: Carry) fails Problem {
       }
 
       if route.written_to() is some(own) and @position_at(own) is some(position) {
-        @free[position] = had[offset]
+        @free[position] = saved[offset]
       }
     }
 
@@ -180,7 +181,9 @@ fn Vector.take_what_fits(edit self, carry: Carry) -> List<Loss> {
     every loss in result { @layout.bears_out(loss, carry.renames) }
   }
 
-  @take_values(carry)
+  // Only a NaN that's out of bounds puts a value back, so without bounds there's nothing to save.
+  saved: List<F64> = if @packing.has_bounds() { @values_at(carry.routes) } else { [] }
+  @take_values(carry, saved)
   proof @keeps_all_it_can(old self, carry)
   @losses(carry)
 }
@@ -191,11 +194,12 @@ fn Vector.values_at(self, routes: [Route]) -> List<F64> {
   routes.map(route => if route.written_to() is some(offset) { @value(offset) } else { 0.0 })
 }
 
-fn Vector.take_values(edit self, carry: Carry) {
-  claim @is_declared_like(old self) and @is_carried(old self, carry.earlier, carry.routes)
+// Writes each value, or the nearest end of its bounds. A NaN that's out of bounds has no nearest
+// end, so it puts back its position's saved value, in case a tied entry's was written there.
+fn Vector.take_values(edit self, carry: Carry, saved: [F64]) {
+  proved require if @packing.has_bounds() { @has_saved(saved, carry.routes) }
 
-  // A NaN that can't be carried has to undo what the later values for its position wrote.
-  had: List<F64> = if @packing.has_bounds() { @values_at(carry.routes) } else { [] }
+  claim @is_declared_like(old self) and @is_carried(old self, carry.earlier, carry.routes)
 
   // Going backward leaves tied entries with the first of their values.
   for offset, route in reverse carry.routes {
@@ -215,7 +219,7 @@ fn Vector.take_values(edit self, carry: Carry) {
       value = carry.earlier.value(offset)
       bounds = @packing.bounds_at(own)
       @free[position] = if value.is_nan() and not bounds.contains(value) {
-        had[offset]
+        saved[offset]
       } else {
         bounds.nearest(value)
       }

@@ -61,6 +61,13 @@ spec fn Carry.follows_names(self, later: Layout) -> Bool {
   @earlier.layout.has_routes(@routes, later, @renames)
 }
 
+// For each route that's written, this is the value that its entry has now.
+spec fn Vector.has_saved(self, saved: [F64], routes: [Route]) -> Bool {
+  saved.size == routes.size and every i, route in routes {
+    if route.written_to() is some(offset) { @keeps(offset, saved[i]) }
+  }
+}
+
 // Each free position has what it takes from the first earlier value that's written to it, or is
 // unchanged if none is.
 spec fn Vector.is_carried(self, before: Vector, earlier: Vector, routes: [Route]) -> Bool {
