@@ -39,13 +39,16 @@ pub fn Write.new(layout: Layout, start: Size, values: [F64]) -> Write {
   Write { layout, start, values, first_values: Map() }
 }
 
-// Checks the value at an index, once those before it have passed.
+// Checks the value at an index, once those before it have passed. Both checks are inlined, since
+// they run for every entry.
 pub inline fn Write.check(edit self, index: Size, access: Access) fails Problem {
   value = @values[index]
   access.check(value, () => @layout.entry_name(@start + index))
   :free(_, chain) = access else return
   first = @first_values.get_or_insert(chain, index)
-  if not is_same(@values[first], value) { fail :tied(@entry(first), @entry(index)) }
+  if first != index and not is_same(@values[first], value) {
+    fail :tied(@entry(first), @entry(index))
+  }
 }
 
 fn Write.entry(self, index: Size) -> Entry { @layout.entry(@start + index, @values[index]) }
