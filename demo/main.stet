@@ -93,7 +93,11 @@ fn main() {
   for sensor in 0..3 { declared.bound("sensors[{sensor}].bias", -0.75, 0.75) }
   var bounded = Vector.new(declared)
   for loss in bounded.carry_from_lossy(three) {
-    Console.print("With the data sheet's bounds, {loss.entry.name} {loss.cause.phrase}")
+    if loss.cause is :out_of_bounds {
+      Console.print("With the data sheet's bounds, {loss.entry.name} is now out of bounds")
+    } else {
+      Console.print("{loss}")
+    }
   }
 
   fit(edit bounded, 3)
