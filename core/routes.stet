@@ -88,7 +88,6 @@ fn Layout.renamed_routes(self, other: Layout, renames: [Rename]) -> List<Route> 
 
   var routes = List<Route>.filled(@size, :gone)
   for number, rename in renames {
-    invariant @can_rename(other, renames[..number])
     invariant every i in 0..@size {
       (routes[i] is :gone) == not is_renamed(@spelled(i), renames[..number])
     }

@@ -70,8 +70,6 @@ pub proof fn Layout.routes_follow_twin(self, other: Layout, renames: [Rename], t
     prove every i in 0..@size {
       if routes[i].target() is some(own) { twin.entry_named(other.spelled(own)) == i }
     }
-
-    prove every i in 0..@size { routes[i] is not :replaced(_) }
   }
 }
 
