@@ -23,6 +23,8 @@ internal fn Route.target(self) -> Size? {
 
 // The entry that the earlier value is written to. A replaced one has a target, but isn't written.
 internal fn Route.written_to(self) -> Size? {
+  claim result == if self is :replaced(_) { none } else { @target() }
+
   if self is :by_name(target) | :renamed(target) { target } else { none }
 }
 

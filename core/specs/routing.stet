@@ -3,14 +3,19 @@
 part of layout
 
 // There's a route for each of this layout's entries, into the other layout.
-pub spec fn Layout.has_routes(self, routes: [Route], other: Layout, renames: [Rename]) -> Bool {
+internal spec fn Layout.has_routes(
+  self,
+  routes: [Route],
+  other: Layout,
+  renames: [Rename],
+) -> Bool {
   routes.size == @size
     and every offset, route in routes { other.is_route(route, @spelled(offset), renames) }
 }
 
 // The route's target is this layout's entry with the new name, if there is one, and what it says of
 // the renames is true.
-pub spec fn Layout.is_route(self, route: Route, name: [u8], renames: [Rename]) -> Bool {
+spec fn Layout.is_route(self, route: Route, name: [u8], renames: [Rename]) -> Bool {
   @matches(route.target(), new_name(name, renames)) and match route {
     :by_name(_) | :gone => not is_renamed(name, renames)
     :renamed(_) => is_renamed(name, renames)
@@ -38,7 +43,7 @@ spec fn is_outranked(routes: [Route], offset: Int) -> Bool {
 }
 
 // Some value is written to the target of each entry that's replaced.
-pub spec fn has_replacements(routes: [Route]) -> Bool {
+internal spec fn has_replacements(routes: [Route]) -> Bool {
   every route in routes {
     if route is :replaced(target) {
       any other in routes { other.written_to() == target }
